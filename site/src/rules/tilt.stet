@@ -1,4 +1,5 @@
 // Tilts, and the turns between them. Both are whole degrees, and clockwise is positive.
+import math { pi }
 
 // Where a feather's tip points, measured from upright.
 pub type Tilt = Int where 0 <= it < 360
@@ -18,6 +19,8 @@ pub fn turn_between(from: Tilt, to: Tilt) -> Turn {
 
   (to - from + 90).floor_mod(180) - 90
 }
+
+pub fn radians(degrees: Int) -> F64 { F64(degrees) * pi / 180.0 }
 
 expect turned(350, 30) == 20 and turned(5, -10) == 355
 expect turn_between(350, 20) == 30 and turn_between(20, 350) == -30

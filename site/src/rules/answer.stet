@@ -1,0 +1,22 @@
+import ./tilt { Tilt, Turn, turn_between }
+
+// A larger miss than this is probably a blink. Dropping it would unbalance the steps, so it's
+// counted as a miss of this size.
+pub const largest_counted_miss = 30
+
+// Where the needle was left for one feather. `previous` is the feather that fell before it.
+pub data Answer { previous: Tilt, feather: Tilt, needle: Tilt }
+
+// How far clockwise of the feather the needle was left.
+pub fn Answer.miss(self) -> Turn { turn_between(@feather, @needle) }
+
+pub fn Answer.counted_miss(self) -> F64 {
+  F64(@miss().clamp(-largest_counted_miss, largest_counted_miss))
+}
+
+// How far clockwise of the feather the previous one lay. A miss of the same sign leans toward it.
+pub fn Answer.gap(self) -> Turn { turn_between(@feather, @previous) }
+
+expect Answer { previous: 20, feather: 350, needle: 174 }.miss() == 4
+expect Answer { previous: 20, feather: 350, needle: 174 }.gap() == 30
+expect Answer { previous: 20, feather: 350, needle: 280 }.counted_miss() == -30.0
