@@ -1,0 +1,71 @@
+// Whether a pull stands out against shuffled orders of the same answers. Everything here is a
+// whole number, so that a shuffle that ties with the real order can't lose by a rounding error.
+import random
+
+// With the real order, that makes a thousand.
+pub const shuffle_count = 999
+pub const most_rounds = 3
+
+// The shuffles never change, so looking at the same answers again can't give another verdict.
+const shuffle_seed = 1014
+
+pub type RoundCount = Int where 1 <= it <= most_rounds
+pub type Verdict = toward | away | unclear
+
+// Each further round is another chance of a fluke, so the rounds share one allowance.
+pub table matches_allowed(rounds: RoundCount) -> Int {
+  1    => 19
+  else => 14
+}
+
+// Over all three rounds, the real order has 50 places in 1,000 that would count as standing out.
+claim [1, 2, 3].sum(rounds => matches_allowed(rounds) + 1) * 20 <= shuffle_count + 1
+
+// The score of the real order, and of each shuffled one. A positive score is a pull toward.
+pub data Contest { real: Int, shuffled: List<Int> }
+
+// Scores the leans against the tugs that they really followed, and then dealt out to them at
+// random.
+pub fn contest(leans: [Int], tugs: [Int]) -> Contest {
+  require leans.size == tugs.size
+  claim result.real == score(leans, tugs) and result.shuffled.size == 999
+  claim result.shuffled == shuffled_orders(leans).map(order => score(order, tugs))
+
+  shuffled = shuffled_orders(leans).map(order => score(order, tugs))
+  Contest { real: score(leans, tugs), shuffled }
+}
+
+fn score(leans: [Int], tugs: [Int]) -> Int {
+  var total = 0
+  for i, lean in leans { total += lean * tugs[i] }
+  total
+}
+
+fn shuffled_orders(leans: [Int]) -> List<List<Int>> {
+  claim result.size == 999
+  claim every order in result { is_permutation(order, leans) }
+
+  var rng = random.new(shuffle_seed), orders = List<List<Int>>()
+  for _ in 0..shuffle_count {
+    var order: List<Int> = leans
+    rng.shuffle(edit order)
+    orders.push(order)
+  }
+
+  orders
+}
+
+// How many shuffles pull at least as hard as the real order, in either direction.
+pub fn Contest.matches(self) -> Int { @shuffled.count(other => other.abs() >= @real.abs()) }
+
+pub fn Contest.verdict(self, rounds: RoundCount) -> Verdict {
+  spec as_strong = @shuffled.count(other => other.abs() >= @real.abs())
+  claim (result != :unclear) == (@real != 0 and as_strong < if rounds == 1 { 20 } else { 15 })
+
+  // Nobody is told that they lean the opposite way to their answers.
+  claim if result == :toward { @real > 0 }
+  claim if result == :away { @real < 0 }
+
+  if @real == 0 or @matches() > matches_allowed(rounds) { return :unclear }
+  if @real > 0 { :toward } else { :away }
+}
