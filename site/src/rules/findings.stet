@@ -1,0 +1,74 @@
+// What the answers to some finished rounds add up to.
+import math { dot }
+import ./answer { Answer }
+import ./chance { Contest, RoundCount, Verdict }
+import ./habit { Habit }
+import ./tilt { Turn }
+
+// Studies find the pull strongest at about this gap. It's fixed beforehand, because a curve that
+// could also choose its width would fit almost anything.
+pub const strongest_gap = 25
+
+// The shape of a pull. It's 1 at the strongest gap, and fades as the feathers grow alike or unlike.
+pub fn tug(gap: Int) -> F64 {
+  x = F64(gap) / F64(strongest_gap)
+  x * ((1.0 - x * x) / 2.0).exp()
+}
+
+pub type Findings {
+  pub readonly rounds: RoundCount,
+  pub readonly answers: List<Answer>,
+  pub readonly habit: Habit,
+  // What's left of each answer's miss once the habit has been removed, in degrees.
+  pub readonly leans: List<F64>,
+  contest: Contest,
+  // The score that a pull of one degree would get.
+  score_per_degree: F64,
+}
+
+pub fn Findings.new(answers: [Answer], rounds: RoundCount) -> Findings {
+  tilts = answers.map(answer => answer.feather)
+  misses = answers.map(answer => answer.counted_miss())
+  leans = habit.remove(tilts, misses)
+  tugs = answers.map(answer => tug(answer.gap()))
+
+  // Removing the habit takes a little of a true pull with it, so the scale allows for that loss.
+  kept_tugs = habit.remove(tilts, tugs)
+  Findings {
+    rounds,
+    answers,
+    habit: habit.fit(tilts, misses),
+    leans,
+    contest: chance.contest(thousandths(leans), thousandths(tugs)),
+    score_per_degree: dot(kept_tugs, tugs) * 1000.0 * 1000.0,
+  }
+}
+
+fn thousandths(values: [F64]) -> List<Int> {
+  values.map(value => (value * 1000.0).round().to_int() else panic("a lean isn't finite"))
+}
+
+// The height of the fitted curve in degrees, which is negative for a push away.
+pub fn Findings.pull(self) -> F64 { F64(@contest.real) / @score_per_degree }
+
+pub fn Findings.shuffled_pulls(self) -> List<F64> {
+  @contest.shuffled.map(score => F64(score) / @score_per_degree)
+}
+
+pub fn Findings.matches(self) -> Int { @contest.matches() }
+pub fn Findings.verdict(self) -> Verdict { @contest.verdict(@rounds) }
+
+// A pull has to be larger than this to stand out.
+pub fn Findings.reach_of_chance(self) -> F64 {
+  sizes = @shuffled_pulls().map(pull => pull.abs()).sorted().reversed()
+  sizes[chance.matches_allowed(@rounds)]
+}
+
+pub fn Findings.mean_lean(self, gap: Turn) -> F64 {
+  var total = 0.0
+  for i, answer in @answers {
+    if answer.gap() == gap { total += @leans[i] }
+  }
+
+  total / F64(@answers.count(answer => answer.gap() == gap))
+}
