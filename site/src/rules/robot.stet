@@ -1,9 +1,11 @@
 // A made-up player whose pull and habit are known, for the page's example and for tests.
 import random { Rng }
+import ./chance { RoundCount }
 import ./findings { tug }
 import ./habit { Habit }
 import ./round { Round }
 import ./sequence { Sequence }
+import ./study { Study }
 import ./tilt { Tilt, turn_between }
 
 // `wobble` is the standard deviation of its random misses, in degrees.
@@ -20,4 +22,15 @@ pub fn Robot.play(self, edit rng: Rng) -> Round {
   }
 
   Round { sequence, needles }
+}
+
+pub fn Robot.study(self, rounds: RoundCount, seed: Int) -> Study {
+  var rng = random.new(seed), study = Study()
+  for _ in 0..rounds {
+    round = @play(edit rng)
+    study.begin_round(round.sequence)
+    for needle in round.needles { study.record(needle) }
+  }
+
+  study
 }

@@ -1,3 +1,4 @@
+import json { Json }
 import ./answer { Answer }
 import ./sequence { Sequence, feathers_in_round }
 import ./tilt { Tilt }
@@ -5,6 +6,8 @@ import ./tilt { Tilt }
 // A sequence of feathers, and where the needle was left for each of those that have been answered.
 pub data Round { sequence: Sequence, needles: List<Tilt> = [] }
   where needles.size <= feathers_in_round
+
+pub Round is Json
 
 pub fn Round.is_finished(self) -> Bool { @needles.size == feathers_in_round }
 

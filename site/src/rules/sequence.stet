@@ -1,4 +1,5 @@
 // The order in which a round's feathers fall.
+import json { Json }
 import random { Rng }
 import ./tilt { Tilt, Turn, turn_between, turned }
 
@@ -15,8 +16,12 @@ pub const feathers_in_round = 37
 pub type Sequence { pub readonly tilts: List<Tilt> }
   claim @tilts.size == feathers_in_round
   // Every planned step is used equally often, and no other step is used at all.
-  claim every step in planned_steps { steps_of(@tilts).count_of(step) == uses_of_each_step }
+  claim every step in planned_steps {
+    steps_of(@tilts).count(taken => taken == step) == uses_of_each_step
+  }
   claim every step in steps_of(@tilts) { planned_steps.has(step) }
+
+pub Sequence is Json
 
 // The turn from each feather to the next.
 fn steps_of(tilts: [Tilt]) -> List<Turn> {

@@ -1,0 +1,50 @@
+// Everything that a player has answered, which is what the page saves.
+import json { Json }
+import ./chance { RoundCount, most_rounds }
+import ./findings { Findings }
+import ./round { Round }
+import ./sequence { Sequence }
+import ./tilt { Tilt }
+
+pub type Study { pub readonly finished: List<Round> = [], pub readonly current: Round? = none }
+  // Only whole rounds are measured, since part of one has unbalanced steps.
+  claim every round in @finished { round.is_finished() }
+  claim if @current is some(round) { not round.is_finished() and @finished.size < most_rounds }
+  claim @finished.size <= most_rounds
+
+pub Study is Json
+
+pub fn Study.new() -> Study { Study {} }
+
+pub fn Study.can_begin_round(self) -> Bool { @current is none and @finished.size < most_rounds }
+
+pub fn Study.begin_round(edit self, sequence: Sequence) {
+  claim @finished == old @finished
+  claim if old @current is none and old @finished.size < 3 {
+    @current == some(Round { sequence })
+  } else {
+    @current == old @current
+  }
+
+  if @can_begin_round() { @current = Round { sequence } }
+}
+
+// Records the answer to the next feather, if there's one to answer.
+pub fn Study.record(edit self, needle: Tilt) {
+  // No earlier answer is ever lost or changed.
+  claim @all_needles()
+    == if old @current is none { old @all_needles() } else { old @all_needles() + [needle] }
+
+  var round = @current.take() else return
+  round.needles.push(needle)
+  if round.is_finished() { @finished.push(round) } else { @current = round }
+}
+
+spec fn Study.all_needles(self) -> [Tilt] {
+  @finished.flat_map(round => round.needles) + (@current?.needles else [])
+}
+
+pub fn Study.findings(self) -> Findings? {
+  rounds = try RoundCount.of(@finished.size)
+  Findings(@finished.flat_map(round => round.answers()), rounds)
+}

@@ -1,0 +1,44 @@
+import random
+import ./robot { Robot }
+import ./sequence { planned_steps }
+
+fn any_sequence() -> Sequence {
+  var rng = random.new(3)
+  Sequence(edit rng)
+}
+
+test "a round is measured only once its last feather is answered" {
+  var study = Study()
+  study.begin_round(any_sequence())
+  for _ in 0..36 { study.record(0) }
+  expect study.findings() is none
+  study.record(0)
+  expect study.findings()?.answers.size == 36 and study.current is none
+}
+
+test "the measured answers stay balanced while another round is under way" {
+  var study = Robot { wobble: 5.0 }.study(2, 1)
+  study.begin_round(any_sequence())
+  for _ in 0..10 { study.record(0) }
+  found = study.findings() else panic("two rounds are finished")
+  expect found.rounds == 2 and found.answers.size == 72
+  for step in planned_steps {
+    expect found.answers.count(answer => answer.gap() == step) == 6
+  }
+}
+
+test "there's no fourth round" {
+  var study = Robot {}.study(3, 1)
+  study.begin_round(any_sequence())
+  expect study.current is none and not study.can_begin_round()
+}
+
+test "a saved study reads back, unless its sequence has been unbalanced" {
+  study = Robot { wobble: 5.0 }.study(1, 1)
+  text = json.encode(study)
+  expect json.try_decode<Study>(text) == study
+
+  first = study.finished[0].sequence.tilts[0]
+  damaged = text.replace("\"tilts\":[{first},", "\"tilts\":[{(first + 1) % 360},")
+  expect damaged != text and json.try_decode<Study>(damaged) is none
+}
