@@ -11,6 +11,16 @@ pub Round is Json
 
 pub fn Round.is_finished(self) -> Bool { @needles.size == feathers_in_round }
 
+pub fn Round.next_feather(self) -> Tilt {
+  require not @is_finished()
+
+  @sequence.tilts[@needles.size]
+}
+
+pub fn Round.last_answered(self) -> Tilt? {
+  if @needles.is_empty() { none } else { @sequence.tilts[@needles.size - 1] }
+}
+
 // The first feather has none before it, so it gives no answer to measure.
 pub fn Round.answers(self) -> List<Answer> {
   claim result.size == max(@needles.size - 1, 0)

@@ -40,7 +40,7 @@ pub fn Study.record(edit self, needle: Tilt) {
   if round.is_finished() { @finished.push(round) } else { @current = round }
 }
 
-spec fn Study.all_needles(self) -> [Tilt] {
+pub spec fn Study.all_needles(self) -> [Tilt] {
   @finished.flat_map(round => round.needles) + (@current?.needles else [])
 }
 

@@ -1,0 +1,82 @@
+// What the player can do, and when. The caller picks each needle's start at random, so that it
+// hints at neither this feather nor the last answer.
+import ./sequence { Sequence }
+import ./study { Study }
+import ./tilt { Tilt }
+import ./trial { Beat, Trial }
+
+// Only a practice feather is reviewed, since seeing a miss would change the answers after it.
+pub type Scene = resting | playing(Trial) | reviewing(Trial)
+
+pub type Game { pub readonly study: Study, pub readonly scene: Scene = :resting }
+  claim if @scene is :playing(trial) and trial.purpose == :recorded { is_in_order(trial, @study) }
+  claim if @scene is :reviewing(trial) { trial.purpose == :practice }
+  claim if @scene is :playing(trial) and trial.purpose == :reminder {
+    @study.current is some(round) and round.last_answered() == trial.feather
+  }
+
+// The trial shows the sequence's next feather, straight after the one that was planned before it.
+spec fn is_in_order(trial: Trial, study: Study) -> Bool {
+  round = study.current else return false
+  at = round.needles.size
+  trial.feather == round.sequence.tilts[at]
+    and (at == 0 or trial.follows == round.sequence.tilts[at - 1])
+}
+
+pub fn Game.new(study: Study) -> Game { Game { study } }
+
+pub fn Game.is_aiming(self) -> Bool { @scene is :playing(trial) and trial.beat() == :aiming }
+
+pub fn Game.practice(edit self, feather: Tilt, needle: Tilt) {
+  @scene = :playing(Trial { purpose: :practice, feather, needle })
+}
+
+// Goes on with the round that's under way, or else begins one with this sequence.
+pub fn Game.play(edit self, sequence: Sequence, needle: Tilt) {
+  @scene = :resting
+  @study.begin_round(sequence)
+  round = @study.current else return
+  @scene = :playing(match round.last_answered() {
+    some(feather) => Trial { purpose: :reminder, feather, needle }
+    none => Trial { purpose: :recorded, feather: round.next_feather(), needle }
+  })
+}
+
+pub fn Game.pause(edit self) { @scene = :resting }
+
+pub fn Game.advance(edit self, ms: u16) {
+  if edit @scene is :playing(trial) {
+    trial.elapsed_ms = min(trial.elapsed_ms + ms, Beat.aiming.ends)
+  }
+}
+
+pub fn Game.aim(edit self, needle: Tilt) {
+  if not @is_aiming() { return }
+  if edit @scene is :playing(trial) { trial.needle = needle }
+}
+
+// Takes the needle as the answer, and lets the next feather fall.
+pub fn Game.seal(edit self, next_needle: Tilt) {
+  claim if not old @is_aiming() { identical(self, old self) }
+
+  // A second press can't answer for a feather that hasn't been seen.
+  claim not @is_aiming()
+  claim if old @is_aiming() and old @scene is :playing(sealed) and sealed.purpose == :recorded {
+    @study.all_needles() == old @study.all_needles() + [sealed.needle]
+  } else {
+    identical(@study, old @study)
+  }
+
+  if not @is_aiming() { return }
+  :playing(trial) = replace(edit @scene, :resting) else return
+  if trial.purpose == :practice {
+    @scene = :reviewing(trial)
+    return
+  }
+
+  if trial.purpose == :recorded { @study.record(trial.needle) }
+  round = @study.current else return
+  feather = round.next_feather()
+  @scene =
+    :playing(Trial { purpose: :recorded, feather, needle: next_needle, follows: trial.feather })
+}
