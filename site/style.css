@@ -4,6 +4,7 @@
 
 :root {
   --font-heading: "Iowan Old Style", "Palatino Linotype", Palatino, Georgia, "Liberation Serif", serif;
+  --font-size: 1rem;
   --night: #0b1210;
   --cream: #f7ecd6;
   --faded: #bdb59f;
@@ -24,4 +25,67 @@ h1, h2 { font-family: var(--font-heading); font-weight: 400; letter-spacing: 0; 
   font-size: min(10.5vw, 8vh);
   text-align: center;
   text-shadow: 0 2px 24px #000;
+}
+
+/* These two match Stage.knot in paint/stage.stet. */
+main { --knot-y: 43dvh; --knot-radius: min(37vw, 21dvh); }
+
+#dial {
+  position: fixed;
+  top: var(--knot-y);
+  left: 50%;
+  width: calc(var(--knot-radius) * 2.6);
+  aspect-ratio: 1;
+  translate: -50% -50%;
+  border-radius: 50%;
+  cursor: grab;
+  touch-action: none;
+  user-select: none;
+  -webkit-tap-highlight-color: transparent;
+}
+#dial:active { cursor: grabbing; }
+#dial[aria-disabled="true"] { cursor: default; }
+#dial:focus-visible { outline: 1px solid #f6b73c50; outline-offset: calc(var(--knot-radius) * -0.1); }
+
+.bar { position: fixed; inset: 0 0 auto; display: flex; align-items: center; gap: 0.25rem; padding: 0.75rem 1.25rem; }
+.bar h1 { margin: 0 auto 0 0; font-size: 1.25rem; }
+
+.caption {
+  position: fixed;
+  inset: calc(var(--knot-y) + var(--knot-radius) * 1.3) 1rem 0;
+  display: flex;
+  flex-direction: column;
+  align-items: center;
+  gap: 0.8rem;
+  max-width: 42rem;
+  margin-inline: auto;
+  padding-block: 0.5rem;
+  overflow-y: auto;
+  color: var(--faded);
+  text-align: center;
+  text-wrap: balance;
+}
+.caption > * { flex: none; margin: 0; }
+.caption .row { justify-content: center; }
+.prompt { color: var(--cream); font: clamp(1.2rem, 3.3vmin, 1.6rem) / 1.2 var(--font-heading); }
+.keys { font-size: 0.85rem; }
+
+.caption button, .row > button { min-height: 2.75rem; padding-inline: 1.1rem; border-radius: 2rem; }
+main button.primary { min-width: 7rem; background: var(--honey); color: #2a1503; font-weight: 600; }
+
+@media (hover: none), (max-height: 640px) {
+  .keys { display: none; }
+}
+
+/* A phone on its side has no room beneath the knot, so the words go beside it. */
+@media (max-height: 520px) and (orientation: landscape) {
+  .caption {
+    inset: 50% 0.5rem auto calc(50% + var(--knot-radius) * 1.35);
+    translate: 0 -44%;
+    max-height: 80dvh;
+    padding: 0.75rem;
+    border-radius: 1rem;
+    background: #0b1210d8;
+    font-size: 0.85rem;
+  }
 }

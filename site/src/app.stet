@@ -1,8 +1,14 @@
+import ./play
+import ./views/interludes { Welcome }
+import ./views/playing { Playing }
 import ./views/woods { Woods }
 
 view Page() {
-  <main class="dark">
+  <main class="dark" on.keydown={playing.press_key(event)}>
     <Woods/>
-    <h1 class="title">"Feathers in Amber"</h1>
+    match play.game.scene {
+      :playing(trial) => <Playing trial={trial}/>
+      :resting | :reviewing(_) => <Welcome/>
+    }
   </main>
 }

@@ -7,6 +7,11 @@ pub type Pen = CanvasRenderingContext2D
 
 pub data Disc { x: F64 = 0.0, y: F64 = 0.0, radius: F64 = 1.0 }
 
+pub fn Disc.toward(self, other: Disc, share: F64) -> Disc {
+  radius = mix(@radius, other.radius, share)
+  Disc { x: mix(@x, other.x, share), y: mix(@y, other.y, share), radius }
+}
+
 // Draws with the disc as the unit circle, so that one drawing serves at any size.
 pub fn within(pen: Pen, disc: Disc, draw: fn()) {
   pen.save()

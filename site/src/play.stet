@@ -1,0 +1,41 @@
+// The game that the page is showing, and the chance that goes into it.
+import random
+import ./rules/game { Game }
+import ./rules/sequence { Sequence }
+import ./rules/study { Study }
+import ./rules/tilt { Tilt, Turn, turned }
+import ./rules/trial { Trial }
+
+// A stalled frame counts as no longer than this, so that a feather can't come and go unseen.
+const longest_frame_ms = 200
+
+pub var game = Game(Study())
+
+pub live trial: Trial? = if @game.scene is :playing(playing) { playing } else { none }
+pub live answered = @game.study.current?.needles.size else 0
+
+task keep_time {
+  run while @trial is not none
+
+  var last_frame = (await Window.next_frame()).round()
+  loop {
+    now = (await Window.next_frame()).round()
+    @game.advance(u16((now - last_frame).to_int_clamped(0, longest_frame_ms)))
+    last_frame = now
+  }
+}
+
+fn any_tilt() -> Tilt { Random.below(360) }
+
+pub fn begin() {
+  var rng = random.new(Random.bytes(8).load_le64(0))
+  @game.play(Sequence(edit rng), any_tilt())
+}
+
+pub fn aim(needle: Tilt) { @game.aim(needle) }
+
+pub fn nudge(degrees: Turn) {
+  if @trial is some(trial) { aim(turned(trial.needle, degrees)) }
+}
+
+pub fn seal() { @game.seal(any_tilt()) }

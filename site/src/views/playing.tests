@@ -1,0 +1,66 @@
+import test_tabs { BrowserTab, wait }
+import ../player {
+  color_on_knot, heading, needle_of, on_dial, open_page, point_toward, wait_for_needle,
+}
+
+with test_tabs
+
+fn aiming() -> BrowserTab {
+  tab = open_page()
+  tab.click("Begin")
+  wait_for_needle(tab)
+  tab
+}
+
+test "the needle follows a drag, is drawn where it points, and stays when it's let go" {
+  tab = aiming()
+  point_toward(tab, 10)
+  tab.pointer_down()
+  point_toward(tab, 140)
+  tab.pointer_up()
+  point_toward(tab, 60)
+  expect tab.attribute("Needle", "aria-valuetext") == "40° left"
+  wait(400ms)
+  expect color_on_knot(tab, 140, 50.0).r < 100 and color_on_knot(tab, 320, 50.0).r < 100
+  expect color_on_knot(tab, 40, 50.0).r > 200
+}
+
+test "the arrow keys turn the needle by three degrees, or by one with Shift" {
+  tab = aiming()
+  point_toward(tab, 0)
+  tab.pointer_down()
+  tab.pointer_up()
+  tab.press("left")
+  expect needle_of(tab) == -3
+  tab.press("shift+right")
+  expect needle_of(tab) == -2
+}
+
+test "a second finger is ignored, and an interrupted touch seals nothing" {
+  tab = aiming()
+  tab.finger_down("Needle", on_dial(20).0, on_dial(20).1)
+  tab.finger_down("Needle", on_dial(70).0, on_dial(70).1, finger: 2)
+  expect needle_of(tab) == 20
+  tab.cancel_touch()
+  tab.finger_down("Needle", on_dial(45).0, on_dial(45).1, finger: 3)
+  expect needle_of(tab) == 45 and heading(tab) == "Feather 1 of 37"
+}
+
+test "pressing twice, pressing early or holding the key seals only one feather" {
+  tab = aiming()
+  tab.press("enter")
+  tab.key_down("space")
+  expect heading(tab) == "Feather 2 of 37" and tab.is_disabled("Seal it")
+  wait_for_needle(tab)
+  tab.key_repeat("space")
+  tab.key_up("space")
+  expect heading(tab) == "Feather 2 of 37"
+}
+
+test "the keys still work after the button has been used" {
+  tab = aiming()
+  tab.click("Seal it")
+  wait_for_needle(tab)
+  tab.press("space")
+  expect heading(tab) == "Feather 3 of 37"
+}
