@@ -1,5 +1,6 @@
 // The game that the page is showing, and the chance that goes into it.
 import random
+import storage
 import ./rules/game { Game }
 import ./rules/sequence { Sequence }
 import ./rules/study { Study }
@@ -9,7 +10,9 @@ import ./rules/trial { Trial }
 // A stalled frame counts as no longer than this, so that a feather can't come and go unseen.
 const longest_frame_ms = 200
 
-pub var game = Game(Study())
+live saved = storage.slot("study", Study(), on.outside_change: follow_other_tab())
+
+pub var game = Game(@saved.value)
 
 pub live trial: Trial? = if @game.scene is :playing(playing) { playing } else { none }
 pub live answered = @game.study.current?.needles.size else 0
@@ -25,11 +28,33 @@ task keep_time {
   }
 }
 
+// A feather that fell unwatched can't be answered, so leaving the tab pauses the game.
+task pause_when_hidden {
+  loop {
+    await Window.wait_for(["visibilitychange"])
+    if not Window.is_visible() and @trial is not none { pause() }
+  }
+}
+
+fn follow_other_tab() { @game = Game(@saved.value) }
+
+fn save() {
+  if @game.study != @saved.value { @saved.set(@game.study) }
+}
+
 fn any_tilt() -> Tilt { Random.below(360) }
 
 pub fn begin() {
   var rng = random.new(Random.bytes(8).load_le64(0))
   @game.play(Sequence(edit rng), any_tilt())
+  save()
+}
+
+pub fn pause() { @game.pause() }
+
+pub fn start_over() {
+  @game = Game(Study())
+  save()
 }
 
 pub fn aim(needle: Tilt) { @game.aim(needle) }
@@ -38,4 +63,7 @@ pub fn nudge(degrees: Turn) {
   if @trial is some(trial) { aim(turned(trial.needle, degrees)) }
 }
 
-pub fn seal() { @game.seal(any_tilt()) }
+pub fn seal() {
+  @game.seal(any_tilt())
+  save()
+}

@@ -1,6 +1,9 @@
 // Helpers that play the page as a person would, in a window of 1280 by 800.
+import json
 import math { pi }
 import test_tabs { BrowserTab, TestColor, becomes_true, css, open_tab, wait }
+import ./rules/round { Round }
+import ./rules/study { Study }
 
 // A point that's `distance` from the origin, in the direction of a tilt.
 pub fn toward(degrees: Int, distance: F64) -> (F64, F64) {
@@ -50,3 +53,11 @@ pub fn answer(tab: BrowserTab, degrees: Int) {
 }
 
 pub fn heading(tab: BrowserTab) -> Text { tab.texts(css("h1")).join("") }
+
+pub fn saved_study(tab: BrowserTab) -> Study {
+  json.try_decode<Study>(tab.stored(:local, "study") else "") else panic("no study is saved")
+}
+
+pub fn saved_round(tab: BrowserTab) -> Round {
+  saved_study(tab).current else panic("no round is under way")
+}

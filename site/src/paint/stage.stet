@@ -32,17 +32,22 @@ pub fn Stage.draw(self, pen: Pen, game: Game, seconds: F64) {
   pen.clear_rect(0, 0, @width, @height)
   sealed = game.study.current?.needles.size else 0
   match game.scene {
+    :resting if game.study.current is not none => {
+      @draw_string(pen, sealed, 1.0)
+      within(pen, @knot(), () => draw_flood(pen, 1.0, seconds))
+    }
     :resting | :reviewing(_) => within(pen, @knot(), () => draw_keepsake(pen))
     :playing(trial) => {
-      if trial.purpose != :practice { @draw_string(pen, sealed, trial) }
+      flight = if trial.follows is none { 1.0 } else { eased(trial.progress(:waiting)) }
+      if trial.purpose != :practice { @draw_string(pen, sealed, flight) }
       plumage = feather.plumage_of_round(game.study.finished.size)
       within(pen, @knot(), () => draw_trial(pen, trial, plumage, seconds))
     }
   }
 }
 
-// The drop that was just sealed flies from the knot to its place, while the next feather waits.
-fn Stage.draw_string(self, pen: Pen, sealed: Int, trial: Trial) {
+// `flight` is how far the newest drop has flown from the knot to its place, from 0 to 1.
+fn Stage.draw_string(self, pen: Pen, sealed: Int, flight: F64) {
   pen.begin_path()
   for index in -1..=feathers_in_round { pen.line_to(@bead(index).x, @bead(index).y) }
   stroke(pen, "#5a4a30", 1.0)
@@ -51,8 +56,7 @@ fn Stage.draw_string(self, pen: Pen, sealed: Int, trial: Trial) {
   }
 
   for index in 0..sealed {
-    is_flying = index == sealed - 1 and trial.follows is not none
-    flown = if is_flying { eased(trial.progress(:waiting)) } else { 1.0 }
+    flown = if index == sealed - 1 { flight } else { 1.0 }
     within(pen, @knot().toward(@bead(index), flown), () => {
       amber.draw_cloudy(pen)
       amber.draw_gloss(pen)

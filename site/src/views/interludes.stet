@@ -1,4 +1,5 @@
 // What lies over the woods while no feather is falling.
+import widgets/dialog
 import ../play
 import ../rules/sequence { feathers_in_round }
 
@@ -14,4 +15,38 @@ pub view Welcome() {
       <button class="primary" on.click={play.begin()}>"Begin"</button>
     </div>
   </div>
+}
+
+pub view Paused() {
+  <h1 class="title">"The resin can wait"</h1>
+  <div class="caption">
+    <p class="prompt">"{play.answered} of {feathers_in_round} feathers sealed"</p>
+    if play.answered > 0 {
+      <p>
+        "The last one will fall again first, to warm you up. Your answer to it is already kept."
+      </p>
+    }
+    <div class="row">
+      <button class="primary" autofocus on.click={play.begin()}>"Continue"</button>
+      <StartOver/>
+    </div>
+  </div>
+}
+
+action ask_to_start_over() {
+  skip if running
+
+  detail = "Every feather that you’ve sealed will be lost."
+  if await dialog.confirm(
+    "Melt the amber?",
+    detail: detail,
+    accept: "Melt it",
+    is_destructive: true,
+  ) {
+    play.start_over()
+  }
+}
+
+pub view StartOver() {
+  <button class="ghost" on.click={ask_to_start_over()}>"Start over"</button>
 }

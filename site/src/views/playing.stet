@@ -1,4 +1,5 @@
 // The controls that lie over the woods while feathers fall.
+import icons { Icon }
 import math { pi }
 import ../play
 import ../rules/sequence { feathers_in_round }
@@ -17,6 +18,7 @@ pub view Playing(trial: Trial) {
         :recorded => "Feather {play.answered + 1} of {feathers_in_round}"
       }
     </h1>
+    <button class="ghost" on.click={play.pause()}><Icon name={icons.pause}/>"Pause"</button>
   </header>
   <Dial needle={trial.needle} is_aiming={@is_aiming}/>
   <div class="caption">
@@ -85,6 +87,7 @@ pub fn press_key(event: KeyEvent) {
     "ArrowRight" | "ArrowUp" => play.nudge(stride)
     "ArrowLeft" | "ArrowDown" => play.nudge(-stride)
     " " | "Enter" if not is_on_button() => if not event.repeat { play.seal() }
+    "Escape" => play.pause()
     else => return
   }
 

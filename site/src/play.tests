@@ -1,0 +1,101 @@
+import test_tabs { BrowserTab, open_blank_tab, wait }
+import ./player {
+  answer, color_on_knot, heading, is_blue, needle_of, open_page, saved_round, wait_for_needle,
+}
+
+with test_tabs
+
+fn shows_feather(tab: BrowserTab, tilt: Tilt) -> Bool {
+  is_blue(color_on_knot(tab, tilt, 120.0))
+    and color_on_knot(tab, tilt + 180, 125.0).a > 200
+    and color_on_knot(tab, tilt + 177, 125.0).a == 0
+    and color_on_knot(tab, tilt + 183, 125.0).a == 0
+}
+
+fn after_two_answers() -> BrowserTab {
+  tab = open_page()
+  tab.click("Begin")
+  answer(tab, 20)
+  answer(tab, 300)
+  tab
+}
+
+test "the planned feather lands, and then the resin hides all of it" {
+  tab = after_two_answers()
+  tab.set_frame_rate(20)
+  planned = saved_round(tab).sequence.tilts[2]
+  wait(1250ms)
+  expect shows_feather(tab, planned)
+  wait(700ms)
+  for distance in [-130.0, -60.0, 0.0, 60.0, 130.0] {
+    expect color_on_knot(tab, planned, distance).r > 190
+  }
+}
+
+test "the needle starts somewhere new for each feather" {
+  tab = after_two_answers()
+  var offsets = Set<Int>(), starts = Set<Int>()
+  for feather in saved_round(tab).sequence.tilts[2..5] {
+    wait_for_needle(tab)
+    starts.add(needle_of(tab))
+    offsets.add((needle_of(tab) - feather).floor_mod(180))
+    tab.press("space")
+  }
+
+  expect starts.size == 3 and offsets.size == 3
+}
+
+test "any break keeps the answers, and the last feather falls again before the next" {
+  tab = after_two_answers()
+  match each(0..4) {
+    0 => tab.press_in("Pause", "space")
+    1 => tab.press("escape")
+    2 => tab.reload()
+    else => {
+      tab.hide()
+      tab.show()
+    }
+  }
+
+  expect tab.is_visible("2 of 37 feathers sealed")
+  tab.set_frame_rate(10)
+  tab.click("Continue")
+  expect heading(tab) == "The last feather again, to warm up"
+  wait(1400ms)
+  expect shows_feather(tab, saved_round(tab).sequence.tilts[1])
+  answer(tab, 77)
+  expect heading(tab) == "Feather 3 of 37" and saved_round(tab).needles == [20, 300]
+}
+
+test "starting over asks first" {
+  tab = after_two_answers()
+  tab.click("Pause")
+  tab.click("Start over")
+  tab.click("Cancel")
+  expect saved_round(tab).needles.size == 2
+  tab.click("Start over")
+  tab.click("Melt it")
+  tab.reload()
+  expect tab.is_visible("Begin")
+}
+
+test "a second tab takes over the round, and the first follows it" {
+  first = after_two_answers()
+  second = open_page()
+  second.click("Continue")
+  answer(second, 0)
+  answer(second, 50)
+  expect first.is_visible("3 of 37 feathers sealed")
+  expect saved_round(first).needles == [20, 300, 50]
+}
+
+test "the game can be played when what's saved is damaged and nothing more can be saved" {
+  tab = open_blank_tab()
+  tab.store(:local, "study", `{"finished":[{"sequence":{"tilts":[1,2]},"needles":[]}]}`)
+  tab.visit("/")
+  tab.set_frame_rate(5)
+  tab.set_storage_full(true)
+  tab.click("Begin")
+  answer(tab, 20)
+  expect heading(tab) == "Feather 2 of 37"
+}
