@@ -1,6 +1,6 @@
 import widgets/dialog
 import ./play
-import ./views/interludes { Paused, Welcome }
+import ./views/interludes { Paused, Review, Welcome }
 import ./views/playing { Playing }
 import ./views/woods { Woods }
 
@@ -12,7 +12,8 @@ view Page() {
     <Woods/>
     match play.game.scene {
       :playing(trial) => <Playing trial={trial}/>
-      :resting | :reviewing(_) => if play.game.study.current is none {
+      :reviewing(trial) => <Review trial={trial}/>
+      :resting => if play.game.study.current is none {
         <Welcome/>
       } else {
         <Paused/>

@@ -50,6 +50,8 @@ pub fn begin() {
   save()
 }
 
+pub fn practice() { @game.practice(any_tilt(), any_tilt()) }
+
 pub fn pause() { @game.pause() }
 
 pub fn start_over() {

@@ -8,6 +8,7 @@ import ./amber
 import ./feather { Plumage }
 import ./needle
 import ./pen { Disc, Pen, eased, fill_disc, mix, stroke, within }
+import ./specimen
 
 // A feather's share of the width of its drop.
 const feather_size = 0.86
@@ -36,7 +37,10 @@ pub fn Stage.draw(self, pen: Pen, game: Game, seconds: F64) {
       @draw_string(pen, sealed, 1.0)
       within(pen, @knot(), () => draw_flood(pen, 1.0, seconds))
     }
-    :resting | :reviewing(_) => within(pen, @knot(), () => draw_keepsake(pen))
+    :resting => within(pen, @knot(), () => draw_keepsake(pen))
+    :reviewing(trial) => {
+      within(pen, @knot(), () => specimen.draw_close_up(pen, trial.feather, trial.needle, :jay))
+    }
     :playing(trial) => {
       flight = if trial.follows is none { 1.0 } else { eased(trial.progress(:waiting)) }
       if trial.purpose != :practice { @draw_string(pen, sealed, flight) }
@@ -66,7 +70,11 @@ fn Stage.draw_string(self, pen: Pen, sealed: Int, flight: F64) {
 
 fn draw_keepsake(pen: Pen) {
   amber.draw_clear(pen)
-  within(pen, Disc { radius: feather_size }, () => feather.draw(pen, 32, :jay))
+  within(pen, Disc { radius: feather_size }, () => {
+    feather.draw(pen, 12, :ghost)
+    feather.draw(pen, 32, :jay)
+  })
+
   amber.draw_bubbles(pen)
   amber.draw_gloss(pen)
 }

@@ -2,6 +2,8 @@
 import widgets/dialog
 import ../play
 import ../rules/sequence { feathers_in_round }
+import ../rules/tilt { turn_between }
+import ../rules/trial { Trial }
 
 pub view Welcome() {
   <h1 class="title">"Feathers in Amber"</h1>
@@ -13,6 +15,23 @@ pub view Welcome() {
     </p>
     <div class="row">
       <button class="primary" on.click={play.begin()}>"Begin"</button>
+      <button on.click={play.practice()}>"Try one first"</button>
+    </div>
+  </div>
+}
+
+pub view Review(trial: Trial) {
+  live miss = turn_between(trial.feather, trial.needle).abs()
+
+  <h1 class="title">
+    if @miss == 0 { "Exactly right" } else { "{@miss}° off" }
+  </h1>
+  <div class="caption">
+    <p class="prompt">"The pale ghost is the feather as you remembered it"</p>
+    <p>"From here on, the amber stays cloudy until the end. Go by your first impression."</p>
+    <div class="row">
+      <button class="primary" autofocus on.click={play.begin()}>"Begin"</button>
+      <button on.click={play.practice()}>"Try another"</button>
     </div>
   </div>
 }

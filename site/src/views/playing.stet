@@ -18,7 +18,9 @@ pub view Playing(trial: Trial) {
         :recorded => "Feather {play.answered + 1} of {feathers_in_round}"
       }
     </h1>
-    <button class="ghost" on.click={play.pause()}><Icon name={icons.pause}/>"Pause"</button>
+    <button class="ghost" on.click={play.pause()}>
+      if trial.purpose == :practice { "Back" } else { <Icon name={icons.pause}/> "Pause" }
+    </button>
   </header>
   <Dial needle={trial.needle} is_aiming={@is_aiming}/>
   <div class="caption">
@@ -81,12 +83,18 @@ fn aim_at(event: PointerEvent) {
 }
 
 pub fn press_key(event: KeyEvent) {
+  // A held key would otherwise seal the next feather too, or press whichever button comes next.
+  if event.repeat and event.key is " " | "Enter" {
+    event.prevent_default()
+    return
+  }
+
   if play.trial is none or event.ctrl or event.alt or event.meta { return }
   stride = if event.shift { 1 } else { 3 }
   match event.key {
     "ArrowRight" | "ArrowUp" => play.nudge(stride)
     "ArrowLeft" | "ArrowDown" => play.nudge(-stride)
-    " " | "Enter" if not is_on_button() => if not event.repeat { play.seal() }
+    " " | "Enter" if not is_on_button() => play.seal()
     "Escape" => play.pause()
     else => return
   }

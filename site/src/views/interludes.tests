@@ -1,0 +1,40 @@
+import test_tabs { BrowserTab, wait }
+import ../player { answer, color_on_knot, heading, is_blue, open_page, wait_for_needle }
+
+with test_tabs
+
+// Finds a feather's tilt from the picture alone, by the middle of the blue near its tip.
+fn seen_tilt(tab: BrowserTab) -> Int {
+  rough = List.filled_by(36, i => i * 10).first_where(at => is_blue(color_on_knot(tab, at, 120.0)))
+    else panic("no feather shows")
+  quill =
+    List.filled_by(41, i => rough - 20 + i).filter(at => color_on_knot(tab, at, -125.0).a > 128)
+  quill[quill.size / 2]
+}
+
+test "a practice feather shows its ghost and the size of the miss, and isn't saved" {
+  tab = open_page()
+  tab.set_frame_rate(10)
+  tab.click("Try one first")
+  wait(1400ms)
+  tilt = seen_tilt(tab)
+  answer(tab, tilt + 180 + 40)
+  expect heading(tab) == "40° off"
+  wait(200ms)
+  ghost = color_on_knot(tab, tilt + 40, 110.0)
+  expect is_blue(color_on_knot(tab, tilt, 110.0)) and ghost.r > 240 and ghost.b > 180
+  expect tab.stored(:local, "study") is none
+  tab.click("Begin")
+  expect heading(tab) == "Feather 1 of 37"
+}
+
+test "holding the key that sealed a practice feather doesn't skip its review" {
+  key = each("enter", "space")
+  tab = open_page()
+  tab.click("Try one first")
+  wait_for_needle(tab)
+  tab.key_down(key)
+  tab.key_repeat(key)
+  tab.key_up(key)
+  expect tab.is_visible("Try another")
+}
