@@ -89,3 +89,43 @@ main button.primary { min-width: 7rem; background: var(--honey); color: #2a1503;
     font-size: 0.85rem;
   }
 }
+
+/* The results */
+
+main:has(.results) {
+  background: radial-gradient(70rem 46rem at 28% 22rem, #2b2a17, #12201b 55%, var(--night)) no-repeat var(--night);
+}
+
+.results { max-width: 80rem; margin-inline: auto; padding: 1.5rem clamp(0.9rem, 3vw, 2.5rem) 4rem; color: var(--faded); }
+.results :is(h1, h2, p, figure) { margin: 0; }
+.results :is(h1, h2) { color: var(--cream); outline: none; }
+.results h1 { font-size: clamp(1.9rem, 3.4vw, 2.7rem); line-height: 1.08; }
+.results canvas { display: block; width: 100%; }
+.results small { color: var(--faded); font-size: 0.82rem; }
+.eyebrow { color: var(--honey); font-size: 0.78rem; letter-spacing: 0.14em; text-transform: uppercase; }
+
+.reveal { display: grid; grid-template-columns: minmax(0, 40rem); justify-content: center; gap: 1.25rem 3rem; }
+.reveal > header, .outcome { display: grid; gap: 0.75rem; align-content: start; }
+
+@media (min-width: 60rem) {
+  .reveal { grid-template: auto 1fr / minmax(0, 1.15fr) minmax(0, 1fr); }
+  .reveal > header { padding-top: 1rem; }
+  .rounds { grid-area: 1 / 1 / 3; }
+}
+
+.rounds [role="tablist"] { justify-content: center; margin-bottom: 0.5rem; }
+.gallery figcaption { margin: 0.75rem auto 0; max-width: 34rem; text-align: center; }
+.gallery figcaption p { min-height: 2lh; color: var(--cream); font: 1.1rem / 1.3 var(--font-heading); text-wrap: balance; }
+
+.brooch { position: relative; aspect-ratio: 1; }
+.brooch input, .close-up { position: absolute; translate: -50% -50%; }
+.brooch input { appearance: none; margin: 0; border: 0; border-radius: 50%; background: none; box-shadow: none; cursor: pointer; }
+.brooch input::before, .brooch input::after { content: none; }
+.brooch input:hover { box-shadow: 0 0 0 2px #f7ecd680; }
+.brooch input:checked { box-shadow: 0 0 0 2.5px var(--cream), 0 0 18px 4px #f6b73c90; }
+.close-up { top: 50%; left: 50%; }
+
+@media (prefers-reduced-motion: no-preference) {
+  .close-up { animation: clear 1.6s ease-out; }
+}
+@keyframes clear { from { filter: blur(14px); opacity: 0.4; } }

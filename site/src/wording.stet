@@ -1,4 +1,8 @@
 // How the page puts its numbers into words.
+import ./rules/answer { Answer }
+import ./rules/chance { Verdict, shuffle_count }
+import ./rules/findings { Findings, strongest_gap }
+import ./rules/round { Round }
 import ./rules/tilt { Tilt, turn_between }
 
 pub fn tilt_name(tilt: Tilt) -> Text {
@@ -8,6 +12,47 @@ pub fn tilt_name(tilt: Tilt) -> Text {
     degrees if degrees > 0 => "{degrees}° right"
     degrees => "{-degrees}° left"
   }
+}
+
+pub table headline(verdict: Verdict) -> Str {
+  :toward  => "The answers lean toward the feather before"
+  :away    => "The answers lean away from the feather before"
+  :unclear => "No pull stands out from chance"
+}
+
+pub fn summary(found: Findings) -> Text {
+  size = "{found.pull().abs().to_fixed(1)}°"
+  matches = if found.matches() == 0 { "none" } else { "{found.matches()}" }
+  shuffles = "{shuffle_count} shuffled orders of the same answers, {matches} leaned as hard"
+  occasion = "When the last feather lay about {strongest_gap}° from the new one"
+  match found.verdict() {
+    :toward => "{occasion}, it drew the needle {size} toward itself. Of {shuffles}."
+    :away => "{occasion}, it pushed the needle {size} away. Of {shuffles}."
+    :unclear if size == "0.0°" => "The curve that fits best is flat. Of {shuffles}."
+    :unclear => {
+      way = direction(found.pull() > 0.0)
+      "The curve that fits best leans {size} {way} the last feather, but that may be luck. Of {shuffles}."
+    }
+  }
+}
+
+fn direction(is_toward: Bool) -> Str {
+  if is_toward { "toward" } else { "away from" }
+}
+
+pub fn drop_story(round: Round, index: Int) -> Text {
+  feather = "Feather {index + 1} lay {tilt_name(round.sequence.tilts[index])}"
+  if index == 0 {
+    return "{feather}. None fell before it, so its ghost isn’t measured."
+  }
+
+  answer = round.answers()[index - 1]
+  "{feather}, and the one before lay {tilt_name(answer.previous)}. {ghost_story(answer)}"
+}
+
+fn ghost_story(answer: Answer) -> Text {
+  if answer.miss() == 0 { return "Its ghost is exact." }
+  "Its ghost leans {answer.miss().abs()}° {direction(answer.miss() * answer.gap() > 0)} that one."
 }
 
 expect tilt_name(180) == "upright" and tilt_name(90) == "level" and tilt_name(270) == "level"

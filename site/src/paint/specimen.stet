@@ -5,11 +5,29 @@ import ./amber
 import ./feather { Plumage }
 import ./pen { Disc, Pen, fill_disc, line, stroke, within }
 
+// The ghost lies on the side that it leans to, so the two fan out from their quills.
+pub fn draw_pair(pen: Pen, tilt: Tilt, needle: Tilt, plumage: Plumage, clarity: F64) {
+  miss = turn_between(tilt, needle)
+  aside = if miss < 0 { -0.18 } else { 0.18 }
+  (x, y) = (aside * radians(tilt).cos(), aside * radians(tilt).sin())
+  if clarity > 0.0 {
+    amber.draw_clear(pen)
+    within(pen, Disc { x, y, radius: 0.8 }, () => feather.draw(pen, tilt + miss, :ghost))
+    within(pen, Disc { x: -x, y: -y, radius: 0.8 }, () => feather.draw(pen, tilt, plumage))
+  }
+
+  pen.global_alpha = 1.0 - clarity
+  amber.draw_cloudy(pen)
+  pen.global_alpha = 1
+  amber.draw_gloss(pen)
+}
+
 // The two lie one over the other, with a line through each, so that a small miss can be seen.
-pub fn draw_close_up(pen: Pen, tilt: Tilt, needle: Tilt, plumage: Plumage) {
+pub fn draw_close_up(pen: Pen, tilt: Tilt, needle: Tilt, plumage: Plumage, previous: Tilt? = none) {
   // The needle has no tip, so the ghost points whichever way is nearer to the feather's.
   ghost = tilt + turn_between(tilt, needle)
   amber.draw_clear(pen)
+  if previous is some(before) { draw_pin(pen, before, "#3a1a05", dashes: [0.001, 0.045]) }
   draw_pin(pen, ghost, Plumage.ghost.vane)
   draw_pin(pen, tilt, plumage.sheen)
   within(pen, Disc { radius: 0.86 }, () => {
@@ -21,11 +39,13 @@ pub fn draw_close_up(pen: Pen, tilt: Tilt, needle: Tilt, plumage: Plumage) {
   amber.draw_gloss(pen)
 }
 
-fn draw_pin(pen: Pen, degrees: Int, color: Str) {
+fn draw_pin(pen: Pen, degrees: Int, color: Str, dashes: [F64] = []) {
   pen.save()
   pen.rotate(radians(degrees))
-  line(pen, (0.0, 0.99), (0.0, -1.08), color, 0.012)
+  pen.set_line_dash(dashes)
+  line(pen, (0.0, 0.99), (0.0, -1.08), color, if dashes.is_empty() { 0.012 } else { 0.022 })
+  pen.set_line_dash(List<F64>())
   fill_disc(pen, Disc { y: -1.09, radius: 0.04 }, color)
-  stroke(pen, "#241307", 0.008)
+  stroke(pen, "#d9b36a", 0.01)
   pen.restore()
 }

@@ -1,0 +1,83 @@
+// Every feather of a round beside its ghost, with a close-up of whichever one is picked.
+import browser
+import ../device
+import ../paint/brooch
+import ../paint/feather { Plumage }
+import ../paint/pen { Disc, fresh_pen, within }
+import ../paint/specimen
+import ../rules/round { Round }
+import ../wording
+
+const clearing_ms = 3000.0
+const close_up_size = 310.0
+
+pub view Gallery(round: Round, plumage: Plumage) {
+  // It opens on the first feather that lay near enough to the one before to be pulled hard.
+  var picked: Int = 1 + (round.answers().find_where(answer => answer.gap().abs() == 30) else 0)
+
+  <figure class="gallery">
+    <div class="brooch" role="radiogroup" aria-label="The drops of amber">
+      <canvas
+        id="brooch"
+        aria-hidden="true"
+        on.mount={await clear_amber(element, round, plumage)}
+      ></canvas>
+      <div class="close-up" style.width="{percent(close_up_size)}%">
+        <canvas
+          id="close-up"
+          aria-hidden="true"
+          key={@picked}
+          on.mount={paint_close_up(element, round, @picked, plumage)}
+        ></canvas>
+      </div>
+      for index in 0..round.needles.size {
+        <Drop index={index} is_picked={index == @picked} on.pick={@picked = index}/>
+      }
+    </div>
+    <figcaption>
+      <p role="status">{wording.drop_story(round, @picked)}</p>
+      <small>
+        "Pick any drop. The pale ghost is the answer, and the dotted line is the feather before."
+      </small>
+    </figcaption>
+  </figure>
+}
+
+// An unpainted control that lies over a painted drop.
+view Drop(index: Int, is_picked: Bool, on.pick) {
+  live disc = brooch.setting(index)
+
+  <input
+    type="radio"
+    name="drop"
+    aria-label="Feather {index + 1}"
+    checked={is_picked}
+    on.change={on.pick()}
+    style.left="{percent(@disc.x)}%"
+    style.top="{percent(@disc.y)}%"
+    style.width="{percent(@disc.radius * 2.0)}%"
+    style.height="{percent(@disc.radius * 2.0)}%"
+  />
+}
+
+fn percent(length: F64) -> F64 { length / brooch.size * 100.0 }
+
+fn clear_amber(canvas: HTMLCanvasElement, round: Round, plumage: Plumage) {
+  pen = fresh_pen(canvas, brooch.size, brooch.size, device.sharpness()) else return
+  var clearing = if Window.matches_media("(prefers-reduced-motion: reduce)") { 1.0 } else { 0.0 }
+  brooch.draw(pen, round, plumage, clearing)
+  started = await Window.next_frame()
+  while clearing < 1.0 {
+    clearing = min((await Window.next_frame() - started) / clearing_ms, 1.0)
+    brooch.draw(pen, round, plumage, clearing)
+  }
+}
+
+fn paint_close_up(canvas: HTMLCanvasElement, round: Round, index: Int, plumage: Plumage) {
+  pen = fresh_pen(canvas, close_up_size, close_up_size, device.sharpness()) else return
+  tilts = round.sequence.tilts
+  previous = if index > 0 { some(tilts[index - 1]) } else { none }
+  within(pen, Disc { x: close_up_size / 2.0, y: close_up_size / 2.0, radius: 132.0 }, () => {
+    specimen.draw_close_up(pen, tilts[index], round.needles[index], plumage, previous: previous)
+  })
+}

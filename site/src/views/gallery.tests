@@ -1,0 +1,66 @@
+import test_tabs { BrowserTab, TestColor, css, wait }
+import ../fixtures { drawn_misses, open_results, open_saved, pushed_misses, study_text, tilts }
+import ../player { is_blue, toward }
+
+with test_tabs
+
+fn story(tab: BrowserTab) -> Text { tab.texts(css(".gallery [role=status]")).join("") }
+
+// The color on the vane of a feather that lies `aside` of the middle of its drop.
+fn vane_color(tab: BrowserTab, index: Int, aside: F64, degrees: Int) -> TestColor {
+  (frame, drop) = (tab.bounding_box(css("#brooch")), tab.bounding_box("Feather {index + 1}"))
+  radius = drop.width / 2.0
+  (across, along) = (toward(tilts[index] + 90, aside * radius), toward(degrees, 0.5 * radius))
+  x = drop.x - frame.x + radius + across.0 + along.0
+  y = drop.y - frame.y + radius + across.1 + along.1
+  tab.color_at(css("#brooch"), x, y)
+}
+
+fn pin_color(tab: BrowserTab, degrees: Int) -> TestColor {
+  width = tab.bounding_box(css("#close-up")).width
+  (x, y) = toward(degrees, width * 0.464)
+  tab.color_at(css("#close-up"), width / 2.0 + x, width / 2.0 + y)
+}
+
+test "the amber clears to show every true feather beside its ghost" {
+  tab = open_saved(study_text([drawn_misses]))
+  expect not is_blue(vane_color(tab, 36, 0.18, tilts[36]))
+  wait(3600ms)
+  for index, miss in drawn_misses {
+    aside = if miss < 0 { -0.18 } else { 0.18 }
+    ghost = vane_color(tab, index, aside, tilts[index] + miss)
+    expect is_blue(vane_color(tab, index, -aside, tilts[index]))
+    expect ghost.r > 230 and ghost.b > 170
+  }
+}
+
+test "picking a drop tells its story, and pins its three tilts in the close-up" {
+  tab = open_results([drawn_misses])
+  expect story(tab)
+    == "Feather 3 lay 25° right, and the one before lay 5° left. Its ghost leans 10° toward that one."
+  tab.click("Feather 2")
+  expect story(tab).ends_with("70° right. Its ghost leans 3° away from that one.")
+  tab.click("Feather 1")
+  expect story(tab) == "Feather 1 lay 70° right. None fell before it, so its ghost isn’t measured."
+  tab.click("Feather 33")
+  expect story(tab).ends_with("Its ghost is exact.")
+
+  tab.click("Feather 30")
+  expect is_blue(pin_color(tab, 315))
+  expect pin_color(tab, 315 + 64) == TestColor { r: 255, g: 250, b: 240, a: 255 }
+  expect pin_color(tab, 14) == TestColor { r: 58, g: 26, b: 5, a: 255 }
+}
+
+test "each round has a tab, and the latest is shown first" {
+  tab = open_results([drawn_misses, pushed_misses])
+  expect story(tab).ends_with("away from that one.")
+  tab.click("Round 1: jay")
+  expect story(tab).ends_with("10° toward that one.")
+}
+
+test "the amber is clear at once for someone who prefers less motion" {
+  tab = open_saved(study_text([drawn_misses]))
+  tab.set_reduced_motion(true)
+  tab.reload()
+  expect is_blue(vane_color(tab, 36, 0.18, tilts[36]))
+}

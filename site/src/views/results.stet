@@ -1,0 +1,72 @@
+// What the page shows once the amber has cleared.
+import widgets/tabs
+import ../paint/feather { plumage_of_round }
+import ../play
+import ../rules/findings { Findings }
+import ../rules/round { Round }
+import ../rules/sequence { feathers_in_round }
+import ../rules/study { Study }
+import ../wording
+import ./gallery { Gallery }
+import ./interludes { StartOver }
+
+pub view Results(study: Study) {
+  live findings = study.findings()
+
+  found = @findings else return
+
+  <article class="results">
+    <div class="reveal">
+      <header>
+        <p class="eyebrow">
+          "The amber clears · {study.finished.size * feathers_in_round} feathers"
+        </p>
+        <h1 tabindex="-1" autofocus>{wording.headline(found.verdict())}</h1>
+        <p id="summary">{wording.summary(found)}</p>
+      </header>
+      <Rounds rounds={study.finished}/>
+      <div class="outcome">
+        <NextSteps study={study} found={found}/>
+      </div>
+    </div>
+  </article>
+}
+
+view Rounds(rounds: List<Round>) {
+  var shown: Int = rounds.size - 1
+
+  <div class="rounds">
+    if rounds.size == 1 {
+      <Gallery round={rounds[0]} plumage={plumage_of_round(0)}/>
+    } else {
+      <tabs.Tabs
+        id="rounds"
+        aria-label="Rounds"
+        items={List.filled_by(rounds.size, index => Int(index))}
+        selected={@shown}
+        on.select={@shown = value}
+      >
+        view label(index) { "Round {index + 1}: {plumage_of_round(index).name}" }
+      </tabs.Tabs>
+      <tabs.Panel id="rounds">
+        <Gallery key={@shown} round={rounds[@shown]} plumage={plumage_of_round(@shown)}/>
+      </tabs.Panel>
+    }
+  </div>
+}
+
+view NextSteps(study: Study, found: Findings) {
+  <div class="row">
+    if study.can_begin_round() {
+      <button class="primary" on.click={play.begin()}>
+        "Add {feathers_in_round} more feathers"
+      </button>
+    }
+    <StartOver/>
+  </div>
+  if study.can_begin_round() and found.verdict() == :unclear {
+    <small>
+      "A real pull is often just a few degrees, and can take more than one round to show."
+    </small>
+  }
+}

@@ -1,0 +1,61 @@
+// The expected pulls come from a least-squares fit of the fixtures that was made outside Stet.
+import test_tabs { BrowserTab, css }
+import ../fixtures { drawn_misses, open_results, pushed_misses, upright_misses }
+import ../player { answer, heading, open_page, saved_round }
+
+with test_tabs
+
+fn summary(tab: BrowserTab) -> Text { tab.texts(css("#summary")).join("") }
+
+test "a player who is drawn toward each last feather is told so at the end of the round" {
+  set_time_limit(180s)
+  tab = open_page()
+  tab.click("Begin")
+  tilts = saved_round(tab).sequence.tilts
+  var previous = tilts[0]
+  for i, feather in tilts {
+    expect heading(tab) == "Feather {i + 1} of 37"
+    gap = (previous - feather + 180).floor_mod(360) - 180
+    answer(tab, feather + if gap.abs() <= 45 { gap.clamp(-5, 5) } else { 0 })
+    previous = feather
+  }
+
+  expect heading(tab) == "The answers lean toward the feather before"
+  expect tab.count(css(".brooch input")) == 37
+}
+
+test "a pull and a push are each reported with their size" {
+  expect summary(open_results([drawn_misses]))
+    == "When the last feather lay about 25° from the new one, it drew the needle 6.7° toward itself. "
+      + "Of 999 shuffled orders of the same answers, none leaned as hard."
+
+  tab = open_results([pushed_misses])
+  expect heading(tab) == "The answers lean away from the feather before"
+  expect summary(tab).contains("it pushed the needle 5.5° away.")
+}
+
+test "a liking for upright isn't taken for a pull" {
+  tab = open_results([upright_misses])
+  expect heading(tab) == "No pull stands out from chance"
+
+  // With the habit left in, this would be 2.0°.
+  expect summary(tab).contains("leans 0.4° toward the last feather, but that may be luck.")
+
+  // Of 20,000 other shuffles, 69% leaned as hard.
+  matches = summary(tab).cut_text("answers, ").1?.cut(' ').0.to_int() else 0
+  expect 650 < matches < 735
+}
+
+test "more rounds can be added, up to three, and are measured together" {
+  tab = open_results([drawn_misses, upright_misses])
+  expect summary(tab).contains("needle 3.5° toward")
+    and tab.has_text(css(".eyebrow"), "74 feathers")
+  tab.click("Add 37 more feathers")
+  expect heading(tab) == "Feather 1 of 37"
+
+  full = open_results([drawn_misses, drawn_misses, drawn_misses])
+  expect not full.is_visible("Add 37 more feathers")
+  full.click("Start over")
+  full.click("Melt it")
+  expect full.is_visible("Begin")
+}
