@@ -129,3 +129,16 @@ main:has(.results) {
   .close-up { animation: clear 1.6s ease-out; }
 }
 @keyframes clear { from { filter: blur(14px); opacity: 0.4; } }
+
+/* The charts */
+
+.chart { min-width: 0; }
+.chart .across { display: block; padding-left: 22px; text-align: center; }
+
+.legend { display: flex; flex-wrap: wrap; gap: 0.2rem 1rem; padding-bottom: 0.5rem; font-size: 0.8rem; }
+.legend span { display: flex; align-items: center; gap: 0.4rem; }
+.legend span::before { content: ""; border-radius: 1rem; }
+.key-fit::before { width: 18px; height: 4px; background: var(--honey); }
+.key-mean::before { width: 9px; height: 9px; background: var(--cream); }
+.key-answer::before { width: 5px; height: 5px; background: #f7ecd670; }
+.key-chance::before { width: 18px; height: 10px; background: #3d5a58; }

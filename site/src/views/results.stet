@@ -7,6 +7,7 @@ import ../rules/round { Round }
 import ../rules/sequence { feathers_in_round }
 import ../rules/study { Study }
 import ../wording
+import ./charts { Chart }
 import ./gallery { Gallery }
 import ./interludes { StartOver }
 
@@ -26,6 +27,13 @@ pub view Results(study: Study) {
       </header>
       <Rounds rounds={study.finished}/>
       <div class="outcome">
+        <Chart kind={:curve} found={found}/>
+        <p class="legend">
+          <span class="key-fit">"Best fit"</span>
+          <span class="key-mean">"Average"</span>
+          <span class="key-answer">"One answer"</span>
+          <span class="key-chance">"Curves that luck could draw"</span>
+        </p>
         <NextSteps study={study} found={found}/>
       </div>
     </div>

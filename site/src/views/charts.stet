@@ -1,0 +1,32 @@
+import browser
+import ../device
+import ../paint/curve
+import ../paint/pen { fresh_pen }
+import ../rules/findings { Findings }
+
+pub table Kind | height: F64 | up: Str                               | across: Str {
+  curve        | 290.0       | "How far clockwise the answer leaned" | "How far clockwise the feather before lay"
+}
+
+pub view Chart(kind: Kind, found: Findings) {
+  <div class="chart">
+    <small>{kind.up}</small>
+    <canvas
+      id={kind.name}
+      key={device.size.0}
+      role="img"
+      aria-label="A chart. Upward: {kind.up}. Across: {kind.across}."
+      style.height="{kind.height}px"
+      on.mount={paint(element, kind, found)}
+    ></canvas>
+    <small class="across">{kind.across}</small>
+  </div>
+}
+
+fn paint(canvas: HTMLCanvasElement, kind: Kind, found: Findings) {
+  width = F64(canvas.client_width)
+  pen = fresh_pen(canvas, width, kind.height, device.sharpness()) else return
+  match kind {
+    :curve => curve.draw(pen, width, kind.height, found)
+  }
+}

@@ -1,0 +1,39 @@
+// The expected figures come from a least-squares fit of the fixtures that was made outside Stet.
+import test_tabs { BrowserTab, TestColor, css }
+import ../fixtures { drawn_misses, open_results, pushed_misses }
+
+with test_tabs
+
+const honey = TestColor { r: 246, g: 183, b: 60, a: 255 }
+const cream = TestColor { r: 247, g: 236, b: 214, a: 255 }
+
+// Both `across` and `up` run from -1 to 1 within the chart's frame.
+fn color_in(tab: BrowserTab, chart: Str, across: F64, up: F64) -> TestColor {
+  box = tab.bounding_box(css(chart))
+  x = 38.0 + (1.0 + across) / 2.0 * (box.width - 54.0)
+  y = 12.0 + (1.0 - up) / 2.0 * (box.height - 38.0)
+  tab.color_at(css(chart), x, y)
+}
+
+test "a pull's curve rises on the clockwise side, among the leans that the habit leaves" {
+  tab = open_results([drawn_misses])
+  expect color_in(tab, "#curve", 25.0 / 90.0, 6.69 / 12.0) == honey
+  expect color_in(tab, "#curve", -25.0 / 90.0, -6.69 / 12.0) == honey
+  for (gap, mean) in [(-75.0, 1.81), (-20.0, -8.44), (10.0, 1.18), (30.0, 8.21), (60.0, 8.59)] {
+    expect color_in(tab, "#curve", gap / 90.0, mean / 12.0) == cream
+  }
+
+  // This is the second feather's own answer.
+  expect color_in(tab, "#curve", 75.0 / 90.0, -5.58 / 12.0).a > 100
+
+  // The reach of chance shows on both sides of the axis, and ends short of the curve.
+  expect color_in(tab, "#curve", 25.0 / 90.0, -3.0 / 12.0).a == 144
+  expect color_in(tab, "#curve", 25.0 / 90.0, -5.5 / 12.0).a == 0
+}
+
+test "a push's curve falls there, and is redrawn to fit a phone" {
+  tab = open_results([pushed_misses])
+  tab.resize(390, 800)
+  expect color_in(tab, "#curve", 25.0 / 90.0, -5.53 / 8.0) == honey
+  expect color_in(tab, "#curve", 25.0 / 90.0, 5.53 / 8.0).a == 0
+}
