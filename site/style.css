@@ -142,3 +142,14 @@ main:has(.results) {
 .key-mean::before { width: 9px; height: 9px; background: var(--cream); }
 .key-answer::before { width: 5px; height: 5px; background: #f7ecd670; }
 .key-chance::before { width: 18px; height: 10px; background: #3d5a58; }
+
+/* How it was measured */
+
+.why { display: grid; gap: 0.6rem; margin-top: 3rem; padding-top: 2.5rem; border-top: 1px solid #ffffff1c; }
+.why h2 { font-size: 1.9rem; line-height: 1.15; }
+.why p { max-width: 46rem; }
+
+.method { display: grid; grid-template-columns: repeat(auto-fit, minmax(min(18rem, 100%), 1fr)); gap: 0.6rem 2.5rem; }
+.method section { display: grid; grid-row: span 3; grid-template: subgrid / minmax(0, 1fr); padding-top: 2rem; }
+.method h2 { color: var(--honey); font-size: 1.35rem; }
+.method p { font-size: 0.92rem; }

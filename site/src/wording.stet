@@ -2,6 +2,7 @@
 import ./rules/answer { Answer }
 import ./rules/chance { Verdict, shuffle_count }
 import ./rules/findings { Findings, strongest_gap }
+import ./rules/habit { Habit }
 import ./rules/round { Round }
 import ./rules/tilt { Tilt, turn_between }
 
@@ -38,6 +39,16 @@ pub fn summary(found: Findings) -> Text {
 
 fn direction(is_toward: Bool) -> Str {
   if is_toward { "toward" } else { "away from" }
+}
+
+pub fn habit_parts(habit: Habit) -> Text {
+  upright = leaning(habit.upright, "toward upright", "toward level")
+  square = leaning(habit.square, "away from the diagonals", "toward the diagonals")
+  "{upright}, {square} and {leaning(habit.clockwise, "clockwise", "counterclockwise")}"
+}
+
+fn leaning(degrees: F64, positive: Str, negative: Str) -> Text {
+  "{degrees.abs().to_fixed(1)}° {if degrees < 0.0 { negative } else { positive }}"
 }
 
 pub fn drop_story(round: Round, index: Int) -> Text {

@@ -23,10 +23,7 @@ pub fn draw(pen: Pen, width: F64, height: F64, found: Findings) {
 
 fn draw_axes(pen: Pen, frame: Plot) {
   frame.draw_degree_lines(pen)
-  for (gap, text) in [(-60.0, "−60°"), (-30.0, "−30°"), (0.0, "0°"), (30.0, "30°"), (60.0, "60°")] {
-    frame.label_x(pen, gap, text)
-  }
-
+  frame.label_degrees(pen, [-60.0, -30.0, 0.0, 30.0, 60.0])
   for side in [-1.0, 1.0] {
     plot.label(pen, "toward", frame.x(side * 83.0), frame.y(side * frame.y_high * 0.88))
     plot.label(pen, "away", frame.x(side * 83.0), frame.y(-side * frame.y_high * 0.88))

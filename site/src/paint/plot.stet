@@ -42,13 +42,19 @@ pub fn Plot.draw_degree_lines(self, pen: Pen) {
     value = share * @y_high
     color = if share == 0.0 { "#ffffff50" } else { "#ffffff14" }
     line(pen, (left, @y(value)), (@width - right, @y(value)), color, 1.0)
-    label(pen, "{value.to_fixed(0).replace("-", "−")}°", left - 7.0, @y(value), align: :right)
+    label(pen, degrees_text(value), left - 7.0, @y(value), align: :right)
   }
 }
 
 pub fn Plot.label_x(self, pen: Pen, value: F64, text: Str) {
   label(pen, text, @x(value), @height - 10.0)
 }
+
+pub fn Plot.label_degrees(self, pen: Pen, values: [F64]) {
+  for value in values { @label_x(pen, value, degrees_text(value)) }
+}
+
+fn degrees_text(value: F64) -> Text { "{value.to_fixed(0).replace("-", "−")}°" }
 
 // Adds a curve over all tilts from -90 to 90 degrees to the pen's path.
 pub fn Plot.trace(self, pen: Pen, height_at: fn(Int) -> F64) {

@@ -1,11 +1,15 @@
 import browser
 import ../device
 import ../paint/curve
+import ../paint/evidence
 import ../paint/pen { fresh_pen }
 import ../rules/findings { Findings }
 
 pub table Kind | height: F64 | up: Str                               | across: Str {
   curve        | 290.0       | "How far clockwise the answer leaned" | "How far clockwise the feather before lay"
+  steps        | 180.0       | "A bead for each use"                 | "The step, clockwise"
+  habit        | 180.0       | "How far clockwise the answer missed" | "The feather’s own tilt"
+  shuffles     | 180.0       | "How many shuffles"                   | "Pull toward the feather before"
 }
 
 pub view Chart(kind: Kind, found: Findings) {
@@ -28,5 +32,8 @@ fn paint(canvas: HTMLCanvasElement, kind: Kind, found: Findings) {
   pen = fresh_pen(canvas, width, kind.height, device.sharpness()) else return
   match kind {
     :curve => curve.draw(pen, width, kind.height, found)
+    :steps => evidence.draw_steps(pen, width, kind.height, found)
+    :habit => evidence.draw_habit(pen, width, kind.height, found)
+    :shuffles => evidence.draw_shuffles(pen, width, kind.height, found)
   }
 }

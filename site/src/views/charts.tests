@@ -37,3 +37,42 @@ test "a push's curve falls there, and is redrawn to fit a phone" {
   expect color_in(tab, "#curve", 25.0 / 90.0, -5.53 / 8.0) == honey
   expect color_in(tab, "#curve", 25.0 / 90.0, 5.53 / 8.0).a == 0
 }
+
+test "each step has three beads for each round" {
+  tab = open_results([drawn_misses])
+  for step in [-75.0, -10.0, 30.0] {
+    for up in [-0.667, 0.0, 0.667] { expect color_in(tab, "#steps", step / 80.0, up).r > 200 }
+    expect color_in(tab, "#steps", step / 80.0, 0.333).r < 200
+  }
+
+  expect tab.has_text(css(".method"), "3 times clockwise and 3 times counterclockwise")
+}
+
+test "the habit that was removed is drawn and described" {
+  tab = open_results([drawn_misses])
+  expect tab.has_text(
+    css(".method"),
+    "7.0° toward upright, 2.1° away from the diagonals and 0.7° clockwise",
+  )
+  expect color_in(tab, "#habit", 0.5, (0.65 - 7.04) / 36.0) == honey
+
+  // The blink was 64 degrees, and counts as 30.
+  expect color_in(tab, "#habit", -0.5, 30.0 / 36.0).a > 100
+
+  pushed = open_results([pushed_misses])
+  expect pushed.has_text(css(".method"), "5.9° toward level, 1.8° toward the diagonals")
+}
+
+test "the real order is marked beside the heap of shuffles" {
+  tab = open_results([drawn_misses])
+  expect tab.has_text(css(".method"), "at most 19 shuffles lean as hard, either way. Here, 0 did.")
+  expect color_in(tab, "#shuffles", 6.69 / 8.0, 0.0) == honey
+  expect color_in(tab, "#shuffles", 0.0, 0.0).a == 255
+  expect color_in(tab, "#shuffles", -0.5, 0.0).a == 0
+}
+
+test "a second round has twice the steps and a stricter test" {
+  tab = open_results([drawn_misses, pushed_misses])
+  expect tab.has_text(css(".method"), "6 times clockwise and 6 times counterclockwise")
+  expect tab.has_text(css(".method"), "at most 14 shuffles")
+}

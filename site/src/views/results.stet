@@ -10,6 +10,7 @@ import ../wording
 import ./charts { Chart }
 import ./gallery { Gallery }
 import ./interludes { StartOver }
+import ./method { Method }
 
 pub view Results(study: Study) {
   live findings = study.findings()
@@ -37,6 +38,7 @@ pub view Results(study: Study) {
         <NextSteps study={study} found={found}/>
       </div>
     </div>
+    <Method found={found}/>
   </article>
 }
 
