@@ -153,3 +153,5 @@ main:has(.results) {
 .method section { display: grid; grid-row: span 3; grid-template: subgrid / minmax(0, 1fr); padding-top: 2rem; }
 .method h2 { color: var(--honey); font-size: 1.35rem; }
 .method p { font-size: 0.92rem; }
+
+.ledger { margin-top: 2.5rem; }

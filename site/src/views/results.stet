@@ -10,6 +10,7 @@ import ../wording
 import ./charts { Chart }
 import ./gallery { Gallery }
 import ./interludes { StartOver }
+import ./ledger { Ledger }
 import ./method { Method }
 
 pub view Results(study: Study) {
@@ -39,6 +40,7 @@ pub view Results(study: Study) {
       </div>
     </div>
     <Method found={found}/>
+    <Ledger found={found}/>
   </article>
 }
 

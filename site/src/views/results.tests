@@ -59,3 +59,13 @@ test "more rounds can be added, up to three, and are measured together" {
   full.click("Melt it")
   expect full.is_visible("Begin")
 }
+
+test "the table lists each measured answer, and can be sorted" {
+  tab = open_results([drawn_misses])
+  tab.click(css("summary"))
+  expect tab.texts(css("tbody tr"))[..2]
+    == ["Round 1, feather 2 -5 75 -3 -5.6", "Round 1, feather 3 25 -30 -10 -3.2"]
+  tab.click("Miss")
+  tab.click("Miss")
+  expect tab.texts(css("tbody tr"))[0] == "Round 1, feather 30 -45 60 64 22.3"
+}
