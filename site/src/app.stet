@@ -1,6 +1,7 @@
 import json
 import widgets/dialog
 import ./play
+import ./rules/robot
 import ./views/interludes { Paused, Review, Welcome }
 import ./views/playing { Playing }
 import ./views/results { Results }
@@ -10,11 +11,13 @@ import ./views/woods { Woods }
 claim before play.start_over() { dialog.confirm returned true }
 
 live study = play.game.study
-live shows_results = @study.current is none and not @study.finished.is_empty()
+live is_between_rounds = @study.current is none and not @study.finished.is_empty()
 
 view Page() {
   <main class="dark" on.keydown={playing.press_key(event)}>
-    if @shows_results {
+    if play.detour == :example {
+      <Results study={robot.example()} is_example={true}/>
+    } else if @is_between_rounds or play.detour == :earlier_rounds {
       // The key repaints the canvases if another tab changes the study.
       <Results key={json.encode(@study)} study={@study}/>
     } else {

@@ -12,7 +12,11 @@ const longest_frame_ms = 200
 
 live saved = storage.slot("study", Study(), on.outside_change: follow_other_tab())
 
+// Results that the player has asked to see in place of the woods.
+pub type Detour = example | earlier_rounds
+
 pub var game = Game(@saved.value)
+pub var detour: Detour? = none
 
 pub live trial: Trial? = if @game.scene is :playing(playing) { playing } else { none }
 pub live answered = @game.study.current?.needles.size else 0
@@ -36,7 +40,12 @@ task pause_when_hidden {
   }
 }
 
-fn follow_other_tab() { @game = Game(@saved.value) }
+fn load(study: Study) {
+  @game = Game(study)
+  @detour = none
+}
+
+fn follow_other_tab() { load(@saved.value) }
 
 fn save() {
   if @game.study != @saved.value { @saved.set(@game.study) }
@@ -46,6 +55,7 @@ fn any_tilt() -> Tilt { Random.below(360) }
 
 pub fn begin() {
   var rng = random.new(Random.bytes(8).load_le64(0))
+  @detour = none
   @game.play(Sequence(edit rng), any_tilt())
   save()
 }
@@ -54,8 +64,10 @@ pub fn practice() { @game.practice(any_tilt(), any_tilt()) }
 
 pub fn pause() { @game.pause() }
 
+pub fn take_detour(to: Detour?) { @detour = to }
+
 pub fn start_over() {
-  @game = Game(Study())
+  load(Study())
   save()
 }
 

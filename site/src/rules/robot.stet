@@ -34,3 +34,8 @@ pub fn Robot.study(self, rounds: RoundCount, seed: Int) -> Study {
 
   study
 }
+
+// Its pull is stronger than most people's, so that the example has a curve to show.
+pub fn example() -> Study {
+  Robot { pull: 5.0, habit: Habit { upright: 3.0, square: -3.0 }, wobble: 5.0 }.study(1, 1)
+}

@@ -16,6 +16,7 @@ pub view Welcome() {
     <div class="row">
       <button class="primary" on.click={play.begin()}>"Begin"</button>
       <button on.click={play.practice()}>"Try one first"</button>
+      <button class="ghost" on.click={play.take_detour(:example)}>"See an example"</button>
     </div>
   </div>
 }
@@ -47,6 +48,9 @@ pub view Paused() {
     }
     <div class="row">
       <button class="primary" autofocus on.click={play.begin()}>"Continue"</button>
+      if not play.game.study.finished.is_empty() {
+        <button on.click={play.take_detour(:earlier_rounds)}>"Results so far"</button>
+      }
       <StartOver/>
     </div>
   </div>

@@ -13,7 +13,7 @@ import ./interludes { StartOver }
 import ./ledger { Ledger }
 import ./method { Method }
 
-pub view Results(study: Study) {
+pub view Results(study: Study, is_example: Bool = false) {
   live findings = study.findings()
 
   found = @findings else return
@@ -22,7 +22,8 @@ pub view Results(study: Study) {
     <div class="reveal">
       <header>
         <p class="eyebrow">
-          "The amber clears · {study.finished.size * feathers_in_round} feathers"
+          if is_example { "Example: a made-up player" } else { "Your amber has cleared" }
+          " · {study.finished.size * feathers_in_round} feathers"
         </p>
         <h1 tabindex="-1" autofocus>{wording.headline(found.verdict())}</h1>
         <p id="summary">{wording.summary(found)}</p>
@@ -36,7 +37,13 @@ pub view Results(study: Study) {
           <span class="key-answer">"One answer"</span>
           <span class="key-chance">"Curves that luck could draw"</span>
         </p>
-        <NextSteps study={study} found={found}/>
+        if is_example {
+          <div class="row">
+            <button class="primary" on.click={play.take_detour(none)}>"Try it yourself"</button>
+          </div>
+        } else {
+          <NextSteps study={study} found={found}/>
+        }
       </div>
     </div>
     <Method found={found}/>
@@ -73,6 +80,8 @@ view NextSteps(study: Study, found: Findings) {
       <button class="primary" on.click={play.begin()}>
         "Add {feathers_in_round} more feathers"
       </button>
+    } else if study.current is not none {
+      <button class="primary" on.click={play.begin()}>"Continue"</button>
     }
     <StartOver/>
   </div>

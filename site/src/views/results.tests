@@ -69,3 +69,23 @@ test "the table lists each measured answer, and can be sorted" {
   tab.click("Miss")
   expect tab.texts(css("tbody tr"))[0] == "Round 1, feather 30 -45 60 64 22.3"
 }
+
+test "the example says that it's made up, and leaves nothing behind" {
+  tab = open_page()
+  tab.click("See an example")
+  expect tab.has_text(css(".eyebrow"), "made-up player") and tab.count(css(".brooch input")) == 37
+  tab.click("Try it yourself")
+  expect tab.is_visible("Begin") and tab.stored(:local, "study") is none
+}
+
+test "the results so far leave out a round that's paused, which can then go on" {
+  tab = open_results([drawn_misses])
+  tab.click("Add 37 more feathers")
+  for _ in 0..2 { answer(tab, 10) }
+  tab.click("Pause")
+  tab.click("Results so far")
+  expect summary(tab).contains("needle 6.7° toward")
+  tab.click("Continue")
+  answer(tab, 10)
+  expect heading(tab) == "Feather 3 of 37"
+}
