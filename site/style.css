@@ -77,6 +77,18 @@ main button.primary { min-width: 7rem; background: var(--honey); color: #2a1503;
   .keys { display: none; }
 }
 
+@media (max-width: 30rem) {
+  .caption { inset-inline: 0.5rem; gap: 0.5rem; padding-top: 0; font-size: 0.875rem; }
+  .caption button { padding-inline: 0.7rem; font-size: inherit; }
+  .caption button.primary { min-width: 5.5rem; }
+  .bar { padding-inline: 0.75rem; }
+  .bar h1 { font-size: 1.05rem; }
+}
+
+@media (max-width: 30rem) and (max-height: 630px) {
+  .prompt.optional { display: none; }
+}
+
 /* A phone on its side has no room beneath the knot, so the words go beside it. */
 @media (max-height: 520px) and (orientation: landscape) {
   .caption {
@@ -101,7 +113,7 @@ main:has(.results) {
 .results :is(h1, h2) { color: var(--cream); outline: none; }
 .results h1 { font-size: clamp(1.9rem, 3.4vw, 2.7rem); line-height: 1.08; }
 .results canvas { display: block; width: 100%; }
-.results small { color: var(--faded); font-size: 0.82rem; }
+.results small { display: block; color: var(--faded); font-size: 0.82rem; }
 .eyebrow { color: var(--honey); font-size: 0.78rem; letter-spacing: 0.14em; text-transform: uppercase; }
 
 .reveal { display: grid; grid-template-columns: minmax(0, 40rem); justify-content: center; gap: 1.25rem 3rem; }
@@ -141,6 +153,7 @@ main:has(.results) {
 .key-fit::before { width: 18px; height: 4px; background: var(--honey); }
 .key-mean::before { width: 9px; height: 9px; background: var(--cream); }
 .key-answer::before { width: 5px; height: 5px; background: #f7ecd670; }
+.key-beyond::before { width: 6px; height: 6px; border: 1px solid #f7ecd690; }
 .key-chance::before { width: 18px; height: 10px; background: #3d5a58; }
 
 /* How it was measured */
@@ -154,4 +167,4 @@ main:has(.results) {
 .method h2 { color: var(--honey); font-size: 1.35rem; }
 .method p { font-size: 0.92rem; }
 
-.ledger { margin-top: 2.5rem; }
+.ledger { --background: var(--night); margin-top: 2.5rem; }

@@ -1,4 +1,5 @@
 import test_tabs { css, open_tab }
+import ./fixtures { drawn_misses, open_saved, study_text }
 
 with test_tabs
 
@@ -7,4 +8,20 @@ test "the first screen shows a blue feather in amber" {
   feather = tab.color_at(css("#stage"), 650.0, 344.0)
   resin = tab.color_at(css("#stage"), 740.0, 400.0)
   expect feather.b > feather.r and resin.r > resin.b + 100
+}
+
+test "the first screen's buttons fit small windows" {
+  (width, height) = each((375, 640), (375, 553), (760, 360), (1366, 620))
+  tab = open_tab("/")
+  tab.resize(width, height)
+  for box in tab.bounding_boxes(css(".caption button")) {
+    expect box.y + box.height <= F64(height) and box.x + box.width <= F64(width)
+  }
+}
+
+test "the results of three rounds fit a phone" {
+  tab = open_saved(study_text([drawn_misses, drawn_misses, drawn_misses]))
+  tab.resize(360, 640)
+  expect not tab.overflows_horizontally(css("html"))
+  expect not tab.overflows_horizontally(css("[role=tablist]"))
 }

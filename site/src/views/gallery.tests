@@ -54,7 +54,7 @@ test "picking a drop tells its story, and pins its three tilts in the close-up" 
 test "each round has a tab, and the latest is shown first" {
   tab = open_results([drawn_misses, pushed_misses])
   expect story(tab).ends_with("away from that one.")
-  tab.click("Round 1: jay")
+  tab.click("Round 1")
   expect story(tab).ends_with("10° toward that one.")
 }
 

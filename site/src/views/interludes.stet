@@ -8,7 +8,7 @@ import ../rules/trial { Trial }
 pub view Welcome() {
   <h1 class="title">"Feathers in Amber"</h1>
   <div class="caption">
-    <p class="prompt">"Can you see one feather without the last getting in the way?"</p>
+    <p class="prompt optional">"Can you see one feather without the last getting in the way?"</p>
     <p>
       "A feather lands, and resin hides it. Turn a needle to the tilt that you remember. "
       "After {feathers_in_round} feathers, or about three minutes, the amber clears."
@@ -71,5 +71,5 @@ action ask_to_start_over() {
 }
 
 pub view StartOver() {
-  <button class="ghost" on.click={ask_to_start_over()}>"Start over"</button>
+  <button on.click={ask_to_start_over()}>"Start over"</button>
 }

@@ -35,7 +35,8 @@ pub view Results(study: Study, is_example: Bool = false) {
           <span class="key-fit">"Best fit"</span>
           <span class="key-mean">"Average"</span>
           <span class="key-answer">"One answer"</span>
-          <span class="key-chance">"Curves that luck could draw"</span>
+          <span class="key-beyond">"Off the chart"</span>
+          <span class="key-chance">"What luck could fit"</span>
         </p>
         if is_example {
           <div class="row">
@@ -65,7 +66,7 @@ view Rounds(rounds: List<Round>) {
         selected={@shown}
         on.select={@shown = value}
       >
-        view label(index) { "Round {index + 1}: {plumage_of_round(index).name}" }
+        view label(index) { "Round {index + 1}" }
       </tabs.Tabs>
       <tabs.Panel id="rounds">
         <Gallery key={@shown} round={rounds[@shown]} plumage={plumage_of_round(@shown)}/>
