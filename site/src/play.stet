@@ -54,6 +54,8 @@ fn save() {
 fn any_tilt() -> Tilt { Random.below(360) }
 
 pub fn begin() {
+  // A tab that was asleep may have missed another tab's saves, and would write over them.
+  @saved.read_again()
   var rng = random.new(Random.bytes(8).load_le64(0))
   @detour = none
   @game.play(Sequence(edit rng), any_tilt())

@@ -1,4 +1,5 @@
 import test_tabs { BrowserTab, open_blank_tab, wait }
+import ./fixtures
 import ./player {
   answer, color_on_knot, heading, is_blue, needle_of, open_page, saved_round, wait_for_needle,
 }
@@ -98,4 +99,11 @@ test "the game can be played when what's saved is damaged and nothing more can b
   tab.click("Begin")
   answer(tab, 20)
   expect heading(tab) == "Feather 2 of 37"
+}
+
+test "a tab that slept through another's round doesn't overwrite it" {
+  tab = open_page()
+  tab.store(:local, "study", fixtures.study_text([fixtures.drawn_misses]), is_heard: false)
+  tab.click("Begin")
+  expect player.saved_study(tab).finished.size == 1 and heading(tab) == "Feather 1 of 37"
 }
