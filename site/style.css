@@ -135,6 +135,7 @@ main:has(.results) {
 .brooch input::before, .brooch input::after { content: none; }
 .brooch input:hover { box-shadow: 0 0 0 2px #f7ecd680; }
 .brooch input:checked { box-shadow: 0 0 0 2.5px var(--cream), 0 0 18px 4px #f6b73c90; }
+#cloud { position: absolute; inset: 0; }
 .close-up { top: 50%; left: 50%; }
 
 @media (prefers-reduced-motion: no-preference) {

@@ -6,19 +6,13 @@ import ./feather { Plumage }
 import ./pen { Disc, Pen, fill_disc, line, stroke, within }
 
 // The ghost lies on the side that it leans to, so the two fan out from their quills.
-pub fn draw_pair(pen: Pen, tilt: Tilt, needle: Tilt, plumage: Plumage, clarity: F64) {
+pub fn draw_pair(pen: Pen, tilt: Tilt, needle: Tilt, plumage: Plumage) {
   miss = turn_between(tilt, needle)
   aside = if miss < 0 { -0.18 } else { 0.18 }
   (x, y) = (aside * radians(tilt).cos(), aside * radians(tilt).sin())
-  if clarity > 0.0 {
-    amber.draw_clear(pen)
-    within(pen, Disc { x, y, radius: 0.8 }, () => feather.draw(pen, tilt + miss, :ghost))
-    within(pen, Disc { x: -x, y: -y, radius: 0.8 }, () => feather.draw(pen, tilt, plumage))
-  }
-
-  pen.global_alpha = 1.0 - clarity
-  amber.draw_cloudy(pen)
-  pen.global_alpha = 1
+  amber.draw_clear(pen)
+  within(pen, Disc { x, y, radius: 0.8 }, () => feather.draw(pen, tilt + miss, :ghost))
+  within(pen, Disc { x: -x, y: -y, radius: 0.8 }, () => feather.draw(pen, tilt, plumage))
   amber.draw_gloss(pen)
 }
 

@@ -20,8 +20,9 @@ pub view Gallery(round: Round, plumage: Plumage) {
       <canvas
         id="brooch"
         aria-hidden="true"
-        on.mount={await clear_amber(element, round, plumage)}
+        on.mount={paint_brooch(element, round, plumage)}
       ></canvas>
+      <canvas id="cloud" aria-hidden="true" on.mount={await clear_amber(element)}></canvas>
       <div class="close-up" style.width="{percent(close_up_size)}%">
         <canvas
           id="close-up"
@@ -62,14 +63,19 @@ view Drop(index: Int, is_picked: Bool, on.pick) {
 
 fn percent(length: F64) -> F64 { length / brooch.size * 100.0 }
 
-fn clear_amber(canvas: HTMLCanvasElement, round: Round, plumage: Plumage) {
+fn paint_brooch(canvas: HTMLCanvasElement, round: Round, plumage: Plumage) {
+  pen = fresh_pen(canvas, brooch.size, brooch.size, device.sharpness()) else return
+  brooch.draw(pen, round, plumage)
+}
+
+fn clear_amber(canvas: HTMLCanvasElement) {
   pen = fresh_pen(canvas, brooch.size, brooch.size, device.sharpness()) else return
   var clearing = if Window.matches_media("(prefers-reduced-motion: reduce)") { 1.0 } else { 0.0 }
-  brooch.draw(pen, round, plumage, clearing)
+  brooch.draw_cloud(pen, clearing)
   started = await Window.next_frame()
   while clearing < 1.0 {
     clearing = min((await Window.next_frame() - started) / clearing_ms, 1.0)
-    brooch.draw(pen, round, plumage, clearing)
+    brooch.draw_cloud(pen, clearing)
   }
 }
 

@@ -6,6 +6,12 @@ with test_tabs
 
 fn story(tab: BrowserTab) -> Text { tab.texts(css(".gallery [role=status]")).join("") }
 
+fn cloudiness(tab: BrowserTab, index: Int) -> Int {
+  (frame, drop) = (tab.bounding_box(css("#cloud")), tab.bounding_box("Feather {index + 1}"))
+  radius = drop.width / 2.0
+  tab.color_at(css("#cloud"), drop.x - frame.x + radius, drop.y - frame.y + radius).a
+}
+
 // The color on the vane of a feather that lies `aside` of the middle of its drop.
 fn vane_color(tab: BrowserTab, index: Int, aside: F64, degrees: Int) -> TestColor {
   (frame, drop) = (tab.bounding_box(css("#brooch")), tab.bounding_box("Feather {index + 1}"))
@@ -24,8 +30,9 @@ fn pin_color(tab: BrowserTab, degrees: Int) -> TestColor {
 
 test "the amber clears to show every true feather beside its ghost" {
   tab = open_saved(study_text([drawn_misses]))
-  expect not is_blue(vane_color(tab, 36, 0.18, tilts[36]))
+  expect cloudiness(tab, 36) == 255
   wait(3600ms)
+  expect cloudiness(tab, 0) == 0 and cloudiness(tab, 36) == 0
   for index, miss in drawn_misses {
     aside = if miss < 0 { -0.18 } else { 0.18 }
     ghost = vane_color(tab, index, aside, tilts[index] + miss)
@@ -62,5 +69,5 @@ test "the amber is clear at once for someone who prefers less motion" {
   tab = open_saved(study_text([drawn_misses]))
   tab.set_reduced_motion(true)
   tab.reload()
-  expect is_blue(vane_color(tab, 36, 0.18, tilts[36]))
+  expect cloudiness(tab, 36) == 0
 }
