@@ -25,3 +25,9 @@ test "the results of three rounds fit a phone" {
   expect not tab.overflows_horizontally(css("html"))
   expect not tab.overflows_horizontally(css("[role=tablist]"))
 }
+
+test "pressing things at random breaks nothing" {
+  set_time_limit(180s)
+  tab = open_saved(each("\{}", study_text([drawn_misses])))
+  expect tab.run_random_steps(40) succeeds
+}

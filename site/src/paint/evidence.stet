@@ -30,7 +30,9 @@ pub fn draw_habit(pen: Pen, width: F64, height: F64, found: Findings) {
   limit = plot.limit_for(found.answers.map(answer => answer.counted_miss()), 4.0)
   frame = Plot { width, height, x_limit: 90.0, y_low: -limit, y_high: limit }
   frame.draw_degree_lines(pen)
-  for (tilt, name) in [(-90.0, "level"), (-45.0, "left"), (0.0, "upright"), (45.0, "right"), (90.0, "level")] {
+  for (tilt, name) in [
+    (-90.0, "level"), (-45.0, "left"), (0.0, "upright"), (45.0, "right"), (90.0, "level"),
+  ] {
     frame.label_x(pen, tilt, name)
   }
 

@@ -29,7 +29,14 @@ pub fn limit_for(values: [F64], unit: F64) -> F64 {
   ((largest * 1.1 / unit).floor() + 1.0) * unit
 }
 
-pub fn label(pen: Pen, text: Str, x: F64, y: F64, align: CanvasTextAlign = :center, color: Str = faded) {
+pub fn label(
+  pen: Pen,
+  text: Str,
+  x: F64,
+  y: F64,
+  align: CanvasTextAlign = :center,
+  color: Str = faded,
+) {
   pen.font = "12px system-ui, sans-serif"
   pen.text_align = align
   pen.text_baseline = :middle

@@ -1,6 +1,6 @@
 // The numbers behind the charts.
-import extra/data_table
 import fields
+import extra/data_table
 import ../rules/findings { Findings }
 import ../rules/sequence { feathers_in_round }
 import ../rules/tilt { turn_between }
