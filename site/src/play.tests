@@ -107,3 +107,12 @@ test "a tab that slept through another's round doesn't overwrite it" {
   tab.click("Begin")
   expect player.saved_study(tab).finished.size == 1 and heading(tab) == "Feather 1 of 37"
 }
+
+test "the string has a bead for each sealed feather" {
+  tab = after_two_answers()
+  wait(1s)
+
+  // These points are just above the string, at the second bead's place and the third's.
+  expect tab.color_at(test_tabs.css("#stage"), 172.0, 707.0).a == 255
+  expect tab.color_at(test_tabs.css("#stage"), 199.0, 713.0).a == 0
+}

@@ -56,7 +56,14 @@ pub fn Findings.shuffled_pulls(self) -> List<F64> {
 }
 
 pub fn Findings.matches(self) -> Int { @contest.matches() }
-pub fn Findings.verdict(self) -> Verdict { @contest.verdict(@rounds) }
+
+pub fn Findings.verdict(self) -> Verdict {
+  // The verdict agrees with the count of shuffles that the page shows beside it.
+  claim (result != :unclear)
+    == (@contest.real != 0 and @matches() <= chance.matches_allowed(@rounds))
+
+  @contest.verdict(@rounds)
+}
 
 // A pull has to be larger than this to stand out.
 pub fn Findings.reach_of_chance(self) -> F64 {

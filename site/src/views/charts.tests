@@ -1,6 +1,6 @@
 // The expected figures come from a least-squares fit of the fixtures that was made outside Stet.
 import test_tabs { BrowserTab, TestColor, css }
-import ../fixtures { drawn_misses, open_results, pushed_misses }
+import ../fixtures { drawn_misses, open_results, pushed_misses, upright_misses }
 
 with test_tabs
 
@@ -75,4 +75,16 @@ test "a second round has twice the steps and a stricter test" {
   tab = open_results([drawn_misses, pushed_misses])
   expect tab.has_text(css(".method"), "6 times clockwise and 6 times counterclockwise")
   expect tab.has_text(css(".method"), "at most 14 shuffles")
+}
+
+test "a curve that may be luck is dashed" {
+  tab = open_results([upright_misses])
+  along = List.filled_by(10, i => color_in(tab, "#curve", F64(33 + i) / 90.0, 0.31 / 8.0))
+  expect along.any(color => color.r > 200 and color.b < 100) and along.any(color => color.r < 100)
+}
+
+test "the charts are repainted when another tab changes the study" {
+  tab = open_results([drawn_misses])
+  tab.store(:local, "study", fixtures.study_text([pushed_misses]))
+  expect color_in(tab, "#curve", 25.0 / 90.0, -5.53 / 8.0) == honey
 }

@@ -89,3 +89,11 @@ test "the results so far leave out a round that's paused, which can then go on" 
   answer(tab, 10)
   expect heading(tab) == "Feather 3 of 37"
 }
+
+test "the table numbers each round's feathers from the start" {
+  tab = open_results([drawn_misses, upright_misses])
+  tab.click(css("summary"))
+  tab.click("Gap to the one before")
+  tab.click("Gap to the one before")
+  expect tab.texts(css("tbody tr")).has("Round 2, feather 2 -5 75 -2 -4.3")
+}
