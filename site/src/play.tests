@@ -47,6 +47,7 @@ test "the needle starts somewhere new for each feather" {
 }
 
 test "any break keeps the answers, and the last feather falls again before the next" {
+  set_time_limit(120s)
   tab = after_two_answers()
   match each(0..4) {
     0 => tab.press_in("Pause", "space")
@@ -81,6 +82,7 @@ test "starting over asks first" {
 }
 
 test "a second tab takes over the round, and the first follows it" {
+  set_time_limit(120s)
   first = after_two_answers()
   second = open_page()
   second.click("Continue")

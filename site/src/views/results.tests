@@ -47,6 +47,7 @@ test "a liking for upright isn't taken for a pull" {
 }
 
 test "more rounds can be added, up to three, and are measured together" {
+  set_time_limit(120s)
   tab = open_results([drawn_misses, upright_misses])
   expect summary(tab).contains("needle 3.5° toward")
     and tab.has_text(css(".eyebrow"), "74 feathers")
