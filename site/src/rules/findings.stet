@@ -25,8 +25,22 @@ pub type Findings {
   // The score that a pull of one degree would get.
   score_per_degree: F64,
 }
+  // The habit that's shown is the one that was removed, and it's fitted to all the answers.
+  claim identical(
+    @habit,
+    habit.fit(@answers.map(a => a.feather), @answers.map(a => a.counted_miss())),
+  )
+  claim @leans.size == @answers.size
+  claim every i, answer in @answers {
+    identical(@leans[i], answer.counted_miss() - @habit.miss_at(answer.feather))
+  }
+  // What's scored and shuffled is each answer's lean, against the tug of its own gap.
+  claim @contest
+    == chance.contest(thousandths(@leans), thousandths(@answers.map(a => tug(a.gap()))))
 
 pub fn Findings.new(answers: [Answer], rounds: RoundCount) -> Findings {
+  claim result.answers == answers and result.rounds == rounds
+
   tilts = answers.map(answer => answer.feather)
   misses = answers.map(answer => answer.counted_miss())
   leans = habit.remove(tilts, misses)

@@ -1,7 +1,7 @@
 import json { Json }
 import ./answer { Answer }
-import ./sequence { Sequence, feathers_in_round }
-import ./tilt { Tilt }
+import ./sequence { Sequence, feathers_in_round, planned_steps, steps_of }
+import ./tilt { Tilt, Turn }
 
 // A sequence of feathers, and where the needle was left for each of those that have been answered.
 pub data Round { sequence: Sequence, needles: List<Tilt> = [] }
@@ -36,4 +36,22 @@ pub fn Round.answers(self) -> List<Answer> {
     feather: tilts[i + 1],
     needle: @needles[i + 1],
   })
+}
+
+// A gap is a step seen from its other end, so a whole round's gaps are balanced as its steps are.
+pub proof fn gaps_are_balanced(round: Round, gap: Int) {
+  require round.is_finished() and planned_steps.has(gap)
+  claim round.answers().count(answer => answer.gap() == gap) == 3
+
+  steps = steps_of(round.sequence.tilts)
+  prove planned_steps.has(-gap)
+  prove steps.count(step => step == -gap) == 3
+  gaps_mirror_steps(round.answers(), steps, gap)
+}
+
+proof fn gaps_mirror_steps(answers: [Answer], steps: [Turn], gap: Int) {
+  require answers.size == steps.size and every i, answer in answers { answer.gap() == -steps[i] }
+  claim answers.count(answer => answer.gap() == gap) == steps.count(step => step == -gap)
+
+  if answers.size > 0 { gaps_mirror_steps(answers[1..], steps[1..], gap) }
 }

@@ -24,7 +24,7 @@ pub type Sequence { pub readonly tilts: List<Tilt> }
 pub Sequence is Json
 
 // The turn from each feather to the next.
-fn steps_of(tilts: [Tilt]) -> List<Turn> {
+pub fn steps_of(tilts: [Tilt]) -> List<Turn> {
   List.filled_by(max(tilts.size - 1, 0), i => turn_between(tilts[i], tilts[i + 1]))
 }
 

@@ -3,7 +3,7 @@ import json { Json }
 import ./chance { RoundCount, most_rounds }
 import ./findings { Findings }
 import ./round { Round }
-import ./sequence { Sequence }
+import ./sequence { Sequence, planned_steps }
 import ./tilt { Tilt }
 
 pub type Study { pub readonly finished: List<Round> = [], pub readonly current: Round? = none }
@@ -45,6 +45,26 @@ pub spec fn Study.all_needles(self) -> [Tilt] {
 }
 
 pub fn Study.findings(self) -> Findings? {
+  claim (result is none) == @finished.is_empty()
+
+  // The verdict rests on every measured answer of every finished round, and on nothing else.
+  claim if result is some(found) {
+    found.rounds == @finished.size and found.answers == @finished.flat_map(round => round.answers())
+  }
+
+  // Neither direction is favored among the answers that are measured.
+  claim if result is some(found) {
+    every step in planned_steps {
+      found.answers.count(answer => answer.gap() == step) == 3 * @finished.size
+    }
+  }
+
   rounds = try RoundCount.of(@finished.size)
+  prove every gap in planned_steps {
+    every whole in @finished { whole.answers().count(answer => answer.gap() == gap) == 3 }
+  } by {
+    round.gaps_are_balanced(whole, gap)
+  }
+
   Findings(@finished.flat_map(round => round.answers()), rounds)
 }

@@ -27,6 +27,15 @@ test "the measured answers stay balanced while another round is under way" {
   }
 }
 
+test "every finished round is measured, with the allowance for that many" {
+  rounds: RoundCount = each(1, 2, 3)
+  study = Robot { wobble: 5.0 }.study(rounds, 1)
+  found = study.findings() else panic("a round is finished")
+  expect found.rounds == rounds
+  expect found.answers.map(answer => answer.needle)
+    == study.finished.flat_map(round => round.needles[1..].list())
+}
+
 test "there's no fourth round" {
   var study = Robot {}.study(3, 1)
   study.begin_round(any_sequence())
