@@ -36,6 +36,9 @@ pub fn contest(leans: [Int], tugs: [Int]) -> Contest {
 }
 
 fn score(leans: [Int], tugs: [Int]) -> Int {
+  require leans.size == tugs.size
+  claim result == range_list(0, leans.size).sum(i => leans[i] * tugs[i])
+
   var total = 0
   for i, lean in leans { total += lean * tugs[i] }
   total

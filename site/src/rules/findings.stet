@@ -69,12 +69,18 @@ pub fn Findings.shuffled_pulls(self) -> List<F64> {
   @contest.shuffled.map(score => F64(score) / @score_per_degree)
 }
 
-pub fn Findings.matches(self) -> Int { @contest.matches() }
+pub fn Findings.matches(self) -> Int {
+  claim result == @contest.shuffled.count(other => other.abs() >= @contest.real.abs())
+
+  @contest.matches()
+}
 
 pub fn Findings.verdict(self) -> Verdict {
   // The verdict agrees with the count of shuffles that the page shows beside it.
   claim (result != :unclear)
     == (@contest.real != 0 and @matches() <= chance.matches_allowed(@rounds))
+  claim if result == :toward { @contest.real > 0 }
+  claim if result == :away { @contest.real < 0 }
 
   @contest.verdict(@rounds)
 }

@@ -1,0 +1,97 @@
+// Checks the findings against a plain least-squares fit, which is written from the rules in
+// README.md and shares no arithmetic with the page.
+import math { pi }
+import random
+import ./chance { RoundCount }
+import ./sequence { Sequence }
+import ./study { Study }
+
+type Spread = Int where 0 <= it <= 90
+
+// One measured answer. The terms are a constant, the two likings and the shape of a pull.
+data Row { terms: List<F64>, miss: F64 }
+
+// Each needle is left up to `spread` degrees from its feather, by either of its ends.
+fn scattered_study(seed: Int, rounds: RoundCount, spread: Spread) -> Study {
+  var rng = random.new(seed), study = Study()
+  for _ in 0..rounds {
+    sequence = Sequence(edit rng)
+    study.begin_round(sequence)
+    for feather in sequence.tilts {
+      miss = rng.below(2 * spread + 1) - spread
+      study.record((feather + miss + 180 * rng.below(2)).floor_mod(360))
+    }
+  }
+
+  study
+}
+
+fn within_quarter_turn(degrees: Int) -> F64 {
+  var left = degrees
+  while left >= 90 { left -= 180 }
+  while left < -90 { left += 180 }
+  F64(left)
+}
+
+fn rows_of(study: Study) -> List<Row> {
+  var rows = List<Row>()
+  for round in study.finished {
+    tilts = round.sequence.tilts
+    for i in 1..37 {
+      angle = F64(tilts[i]) * pi / 180.0
+      gap = within_quarter_turn(tilts[i - 1] - tilts[i])
+      shape = gap / 25.0 * (0.5 - gap * gap / 1250.0).exp()
+      rows.push(Row {
+        terms: [1.0, -(2.0 * angle).sin(), -(4.0 * angle).sin(), shape],
+        miss: within_quarter_turn(round.needles[i] - tilts[i]).clamp(-30.0, 30.0),
+      })
+    }
+  }
+
+  rows
+}
+
+// The best weights for the first `count` terms, by Gauss-Jordan elimination.
+fn least_squares(rows: [Row], count: Size) -> List<F64> {
+  var equations = List.filled(count, List.filled(count + 1, 0.0))
+  for row in rows {
+    for i in 0..count {
+      for j in 0..count { equations[i][j] += row.terms[i] * row.terms[j] }
+      equations[i][count] += row.terms[i] * row.miss
+    }
+  }
+
+  for pivot in 0..count {
+    for i in 0..count {
+      if i == pivot { continue }
+      factor = equations[i][pivot] / equations[pivot][pivot]
+      for j in 0..=count { equations[i][j] -= factor * equations[pivot][j] }
+    }
+  }
+
+  List.filled_by(count, i => equations[i][count] / equations[i][i])
+}
+
+test "the habit, the leans and the pull match a plain fit" (
+  seed: u32,
+  rounds: RoundCount,
+  spread: Spread,
+) {
+  study = scattered_study(seed, rounds, spread)
+  found = study.findings() else panic("a round is finished")
+  rows = rows_of(study)
+
+  [clockwise, upright, square] = least_squares(rows, 3) else panic("there are three weights")
+  expect found.habit.clockwise.is_near(clockwise, 0.001)
+  expect found.habit.upright.is_near(upright, 0.001)
+  expect found.habit.square.is_near(square, 0.001)
+
+  expect found.leans.size == rows.size
+  for i, row in rows {
+    habitual = clockwise + upright * row.terms[1] + square * row.terms[2]
+    expect found.leans[i].is_near(row.miss - habitual, 0.001)
+  }
+
+  // The page scores in thousandths, and shows the pull to a tenth of a degree.
+  expect found.pull().is_near(least_squares(rows, 4)[3], 0.02)
+}
