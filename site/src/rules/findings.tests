@@ -1,13 +1,16 @@
 import random
 import ./robot { Robot }
-import ./round { Round }
-import ./sequence { Sequence }
-import ./tilt { Tilt }
+import ./study { Study }
 
 fn findings_for(robot: Robot, seed: Int, rounds: RoundCount = 1) -> Findings {
-  var rng = random.stream(7, seed), answers = List<Answer>()
-  for _ in 0..rounds { answers.append(robot.play(edit rng).answers()) }
-  Findings(answers, rounds)
+  var rng = random.stream(7, seed), study = Study()
+  for _ in 0..rounds {
+    round = robot.play(edit rng)
+    study.begin_round(round.sequence)
+    for needle in round.needles { study.record(needle) }
+  }
+
+  study.findings() else panic("a round is finished")
 }
 
 fn count_players(players: Size, is_counted: fn(Int) -> Bool) -> Int {
@@ -44,29 +47,6 @@ test "a strong habit alone leaves no pull" {
 test "a pull stands out exactly when it's beyond the reach of chance" {
   found = findings_for(Robot { pull: 3.0, wobble: 6.0 }, each(0..40), rounds: each(1, 2))
   expect (found.verdict() != :unclear) == (found.pull().abs() > found.reach_of_chance())
-}
-
-test "at most one in twenty players with no pull is told of one, in three tries" {
-  set_time_limit(120s)
-  robot = Robot { habit: Habit { clockwise: 2.0, upright: 6.0, square: -5.0 }, wobble: 8.0 }
-  tries: List<RoundCount> = [1, 2, 3]
-  fooled = count_players(400, seed => {
-    tries.any(rounds => findings_for(robot, seed, rounds: rounds).verdict() != :unclear)
-  })
-
-  expect fooled <= 20
-}
-
-test "nor is one who snaps every answer to upright or level, which no habit fits well" {
-  set_time_limit(120s)
-  fooled = count_players(400, seed => {
-    var rng = random.stream(8, seed)
-    sequence = Sequence(edit rng)
-    needles: List<Tilt> = sequence.tilts.map(tilt => Tilt((tilt + 45) / 90 * 90 % 360))
-    Findings(Round { sequence, needles }.answers(), 1).verdict() != :unclear
-  })
-
-  expect fooled <= 20
 }
 
 test "three rounds find a pull of three degrees in most unsteady players" {

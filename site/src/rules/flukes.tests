@@ -1,0 +1,61 @@
+// How often luck fools the page. These players have no pull, and look at the verdict after each of
+// three rounds, through the same `Study.findings` that the page shows.
+import random { Rng }
+import ./habit { Habit }
+import ./sequence { Sequence }
+import ./study { Study }
+import ./tilt { Tilt, radians, turn_between }
+
+// The fit matches only the first of these exactly.
+type Player =
+  | fitted
+  | snaps_to_upright_or_level
+  | snaps_to_eighths
+  | shuns_upright_and_level
+  | likes_one_diagonal
+  | lifts_the_tip
+  | unsteady_on_diagonals
+  | drifts
+  | blinks
+  | guesses
+
+fn Player.miss(self, feather: Tilt, index: Int, edit rng: Rng) -> F64 {
+  wobble = rng.normal()
+  off_square = F64((feather + 45) % 90 - 45)
+  match self {
+    :fitted => Habit { clockwise: 2.0, upright: 6.0, square: -5.0 }.miss_at(feather) + 8.0 * wobble
+    :snaps_to_upright_or_level => -off_square
+    :snaps_to_eighths => F64(22 - (feather + 22) % 45) + 2.0 * wobble
+    :shuns_upright_and_level => off_square * (-off_square * off_square / 200.0).exp() + wobble
+    :likes_one_diagonal => 0.2 * F64(turn_between(feather, 45)) + 4.0 * wobble
+    :lifts_the_tip => -6.0 * radians(feather).sin() + 6.0 * wobble
+    :unsteady_on_diagonals => 0.3 * off_square.abs() * wobble
+    :drifts => 0.5 * F64(index - 18) + 4.0 * wobble
+    :blinks => if rng.chance(0.1) { F64(rng.below(180)) } else { 4.0 * wobble }
+    :guesses => F64(rng.below(180))
+  }
+}
+
+fn is_fooled(player: Player, seed: Int) -> Bool {
+  var rng = random.stream(Int(player), seed), study = Study()
+  for _ in 0..3 {
+    sequence = Sequence(edit rng)
+    study.begin_round(sequence)
+    for index, feather in sequence.tilts {
+      miss = player.miss(feather, index, edit rng).round().to_int() else panic("a miss is finite")
+      study.record((feather + miss).floor_mod(360))
+    }
+
+    found = study.findings() else panic("a round is finished")
+    if found.verdict() != :unclear { return true }
+  }
+
+  false
+}
+
+// The true share is about 4%, so it takes this many players to tell it from 5%.
+test "of 2,000 players with any one kind of habit, at most 5% are told of a pull" {
+  set_time_limit(300s)
+  player = each(Player.all)
+  expect List.filled_by(2000, seed => seed).count(seed => is_fooled(player, seed)) <= 100
+}
