@@ -14,6 +14,9 @@ pub type Game { pub readonly study: Study, pub readonly scene: Scene = :resting 
   claim if @scene is :playing(trial) and trial.purpose == :reminder {
     @study.current is some(round) and round.last_answered() == trial.feather
   }
+  // Nothing that the player does loses an answer, and only sealing adds one.
+  claim every method { @study.keeps(old @study) }
+  claim every method except [seal] { @study.all_needles() == old @study.all_needles() }
 
 // The trial shows the sequence's next feather, straight after the one that was planned before it.
 spec fn is_in_order(trial: Trial, study: Study) -> Bool {
@@ -23,7 +26,11 @@ spec fn is_in_order(trial: Trial, study: Study) -> Bool {
     and (at == 0 or trial.follows == round.sequence.tilts[at - 1])
 }
 
-pub fn Game.new(study: Study) -> Game { Game { study } }
+pub fn Game.new(study: Study) -> Game {
+  claim result.study == study and result.scene == :resting
+
+  Game { study }
+}
 
 pub fn Game.is_aiming(self) -> Bool { @scene is :playing(trial) and trial.beat() == :aiming }
 

@@ -11,6 +11,7 @@ pub type Study { pub readonly finished: List<Round> = [], pub readonly current: 
   claim every round in @finished { round.is_finished() }
   claim if @current is some(round) { not round.is_finished() and @finished.size < most_rounds }
   claim @finished.size <= most_rounds
+  claim every method { @keeps(old self) }
 
 pub Study is Json
 
@@ -42,6 +43,16 @@ pub fn Study.record(edit self, needle: Tilt) {
 
 pub spec fn Study.all_needles(self) -> [Tilt] {
   @finished.flat_map(round => round.needles) + (@current?.needles else [])
+}
+
+// Whether all of the earlier study's answers are still here, each with its own feather.
+pub fn Study.keeps(self, earlier: Study) -> Bool {
+  claim if result { @all_needles().starts_with(earlier.all_needles()) }
+
+  if not @finished.starts_with(earlier.finished) { return false }
+  begun = earlier.current else return true
+  now = @finished.get(earlier.finished.size) else @current else return false
+  now.sequence == begun.sequence and now.needles.starts_with(begun.needles)
 }
 
 pub fn Study.findings(self) -> Findings? {

@@ -42,6 +42,34 @@ test "there's no fourth round" {
   expect study.current is none and not study.can_begin_round()
 }
 
+fn study_of(needles: [Tilt], sequence: Sequence = any_sequence()) -> Study {
+  var study = Study()
+  for needle in needles {
+    study.begin_round(sequence)
+    study.record(needle)
+  }
+
+  study
+}
+
+test "a study keeps what it has gone on from, and not what it has yet to reach" {
+  sizes = [0, 1, 36, 37, 38, 74, 110, 111]
+  (earlier, later) = (each(sizes), each(sizes))
+  needles: List<Tilt> = List.filled_by(111, i => Tilt(i))
+  expect study_of(needles[..later]).keeps(study_of(needles[..earlier])) == (later >= earlier)
+}
+
+test "nor does it keep an answer that has changed, or that was to another feather" {
+  size = each(2, 37, 40)
+  needles: List<Tilt> = List.filled_by(80, i => Tilt(i))
+  var changed = copy needles
+  changed[size - 1] = 200
+  expect not study_of(changed).keeps(study_of(needles[..size]))
+
+  var rng = random.new(4)
+  expect not study_of(needles, sequence: Sequence(edit rng)).keeps(study_of(needles[..size]))
+}
+
 test "a saved study reads back, unless its sequence has been unbalanced" {
   study = Robot { wobble: 5.0 }.study(1, 1)
   text = json.encode(study)
