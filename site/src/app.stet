@@ -1,14 +1,26 @@
 import json
 import widgets/dialog
 import ./play
+import ./rules/game { Game }
 import ./rules/robot
+import ./rules/study { Study }
 import ./views/interludes { Paused, Review, Welcome }
 import ./views/playing { Playing }
 import ./views/results { Results }
 import ./views/woods { Woods }
 
-// Nobody loses their answers without being asked.
+// Nobody loses their answers without being asked. Any other write is a save, which goes by way of
+// `Study.update`, and a game is only ever made from what's saved.
 claim before play.start_over() { dialog.confirm returned true }
+claim never uses Storage.set except [play.save, play.start_over]
+claim before Storage.set(_, _, _) { Study.update called or dialog.confirm returned true }
+claim never uses Game.new except [play.saved_game]
+
+// A tab looks for other tabs' answers each time before it saves its own.
+claim before play.save() { play.catch_up called }
+
+// The answers never leave the browser.
+claim never uses network
 
 live study = play.game.study
 live is_between_rounds = @study.current is none and not @study.finished.is_empty()

@@ -10,12 +10,12 @@ import ./rules/trial { Trial }
 // A stalled frame counts as no longer than this, so that a feather can't come and go unseen.
 const longest_frame_ms = 200
 
-live saved = storage.slot("study", Study(), on.outside_change: follow_other_tab())
+live saved = storage.slot("study", Study(), on.outside_change: load())
 
 // Results that the player has asked to see in place of the woods.
 pub type Detour = example | earlier_rounds
 
-pub var game = Game(@saved.value)
+pub var game = saved_game()
 pub var detour: Detour? = none
 
 pub live trial: Trial? = if @game.scene is :playing(playing) { playing } else { none }
@@ -40,22 +40,25 @@ task pause_when_hidden {
   }
 }
 
-fn load(study: Study) {
-  @game = Game(study)
+fn saved_game() -> Game { Game(@saved.value) }
+
+fn load() {
+  @game = saved_game()
   @detour = none
 }
 
-fn follow_other_tab() { load(@saved.value) }
+// A tab that was asleep may have missed another tab's saves, so it looks before it adds to them.
+fn catch_up() { @saved.read_again() }
 
 fn save() {
-  if @game.study != @saved.value { @saved.set(@game.study) }
+  study = @game.study
+  if study != @saved.value { @saved.change(newest => newest.update(study)) }
 }
 
 fn any_tilt() -> Tilt { Random.below(360) }
 
 pub fn begin() {
-  // A tab that was asleep may have missed another tab's saves, and would write over them.
-  @saved.read_again()
+  catch_up()
   var rng = random.new(Random.bytes(8).load_le64(0))
   @detour = none
   @game.play(Sequence(edit rng), any_tilt())
@@ -69,8 +72,8 @@ pub fn pause() { @game.pause() }
 pub fn take_detour(to: Detour?) { @detour = to }
 
 pub fn start_over() {
-  load(Study())
-  save()
+  @saved.set(Study())
+  load()
 }
 
 pub fn aim(needle: Tilt) { @game.aim(needle) }
@@ -80,6 +83,7 @@ pub fn nudge(degrees: Turn) {
 }
 
 pub fn seal() {
+  catch_up()
   @game.seal(any_tilt())
   save()
 }

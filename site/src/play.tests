@@ -118,3 +118,45 @@ test "the string has a bead for each sealed feather" {
   expect tab.color_at(test_tabs.css("#stage"), 172.0, 707.0).a == 255
   expect tab.color_at(test_tabs.css("#stage"), 199.0, 713.0).a == 0
 }
+
+test "nor does one that slept while a feather was waiting for its answer" {
+  tab = after_two_answers()
+  wait_for_needle(tab)
+  tab.store(:local, "study", fixtures.study_text([fixtures.drawn_misses]), is_heard: false)
+  tab.press("space")
+  expect player.saved_study(tab).finished.size == 1 and player.saved_study(tab).current is none
+  expect heading(tab) == "The answers lean toward the feather before"
+}
+
+test "a tab that slept through another's starting over doesn't bring the answers back" {
+  tab = after_two_answers()
+  wait_for_needle(tab)
+  tab.store(:local, "study", "\{}", is_heard: false)
+  tab.press("space")
+  expect player.saved_study(tab) == Study() and tab.is_visible("Begin")
+}
+
+test "answers that couldn't be saved outlast a pause, and are saved once there's room" {
+  set_time_limit(120s)
+  tab = after_two_answers()
+  tab.set_storage_full(true)
+  answer(tab, 40)
+  tab.click("Pause")
+  tab.click("Continue")
+  answer(tab, 77)
+  answer(tab, 50)
+  expect saved_round(tab).needles == [20, 300]
+  tab.set_storage_full(false)
+  answer(tab, 60)
+  expect saved_round(tab).needles == [20, 300, 40, 50, 60]
+}
+
+test "starting over works when nothing more can be saved" {
+  tab = after_two_answers()
+  tab.set_storage_full(true)
+  tab.click("Pause")
+  tab.click("Start over")
+  tab.click("Melt it")
+  tab.click("Begin")
+  expect heading(tab) == "Feather 1 of 37"
+}

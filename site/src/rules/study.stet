@@ -55,6 +55,13 @@ pub fn Study.keeps(self, earlier: Study) -> Bool {
   now.sequence == begun.sequence and now.needles.starts_with(begun.needles)
 }
 
+// Takes on another copy's answers, unless that would lose some of these.
+pub fn Study.update(edit self, newer: Study) {
+  claim self == if newer.keeps(old self) { newer } else { old self }
+
+  if newer.keeps(self) { self = copy newer }
+}
+
 pub fn Study.findings(self) -> Findings? {
   claim (result is none) == @finished.is_empty()
 
