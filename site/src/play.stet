@@ -7,9 +7,6 @@ import ./rules/study { Study }
 import ./rules/tilt { Tilt, Turn, turned }
 import ./rules/trial { Trial }
 
-// A stalled frame counts as no longer than this, so that a feather can't come and go unseen.
-const longest_frame_ms = 200
-
 live saved = storage.slot("study", Study(), on.outside_change: load())
 
 // Results that the player has asked to see in place of the woods.
@@ -27,7 +24,7 @@ task keep_time {
   var last_frame = (await Window.next_frame()).round()
   loop {
     now = (await Window.next_frame()).round()
-    @game.advance(u16((now - last_frame).to_int_clamped(0, longest_frame_ms)))
+    @game.advance(u16((now - last_frame).to_int_clamped(0, u16.max_value())))
     last_frame = now
   }
 }

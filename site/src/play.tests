@@ -33,6 +33,20 @@ test "the planned feather lands, and then the resin hides all of it" {
   }
 }
 
+test "the feather is seen lying still even if every frame stalls for a second" {
+  tab = open_page()
+  tab.set_frame_rate(1)
+  tab.click("Begin")
+  planned = saved_round(tab).sequence.tilts[0]
+  var was_seen = false
+  for _ in 0..16 {
+    wait(1s)
+    if shows_feather(tab, planned) { was_seen = true }
+  }
+
+  expect was_seen and tab.is_enabled("Seal it")
+}
+
 test "the needle starts somewhere new for each feather" {
   tab = after_two_answers()
   var offsets = Set<Int>(), starts = Set<Int>()

@@ -5,6 +5,9 @@ import ./study { Study }
 import ./tilt { Tilt }
 import ./trial { Beat, Trial }
 
+// A stalled frame counts as no longer than this.
+const longest_frame_ms = 200
+
 // Only a practice feather is reviewed, since seeing a miss would change the answers after it.
 pub type Scene = resting | playing(Trial) | reviewing(Trial)
 
@@ -17,6 +20,13 @@ pub type Game { pub readonly study: Study, pub readonly scene: Scene = :resting 
   // Nothing that the player does loses an answer, and only sealing adds one.
   claim every method { @study.keeps(old @study) }
   claim every method except [seal] { @study.all_needles() == old @study.all_needles() }
+  // Every turn begins before its feather falls, and only frames move it on.
+  claim every method except [advance] {
+    if @scene is :playing(trial) {
+      trial.elapsed_ms == 0
+        or old @scene is :playing(before) and trial == Trial { ..before, needle: trial.needle }
+    }
+  }
 
 // The trial shows the sequence's next feather, straight after the one that was planned before it.
 spec fn is_in_order(trial: Trial, study: Study) -> Bool {
@@ -32,7 +42,11 @@ pub fn Game.new(study: Study) -> Game {
   Game { study }
 }
 
-pub fn Game.is_aiming(self) -> Bool { @scene is :playing(trial) and trial.beat() == :aiming }
+pub fn Game.is_aiming(self) -> Bool {
+  claim result == (@scene is :playing(trial) and trial.elapsed_ms >= 2600)
+
+  @scene is :playing(trial) and trial.beat() == :aiming
+}
 
 pub fn Game.practice(edit self, feather: Tilt, needle: Tilt) {
   @scene = :playing(Trial { purpose: :practice, feather, needle })
@@ -51,9 +65,23 @@ pub fn Game.play(edit self, sequence: Sequence, needle: Tilt) {
 
 pub fn Game.pause(edit self) { @scene = :resting }
 
+// Lets one frame's time pass.
 pub fn Game.advance(edit self, ms: u16) {
+  claim if old @scene is :playing(before) {
+    @scene is :playing(after)
+      and after == Trial { ..before, elapsed_ms: after.elapsed_ms }
+      and after.elapsed_ms == min(before.elapsed_ms + min(ms, longest_frame_ms), 2750)
+  } else {
+    identical(self, old self)
+  }
+
+  // However long a frame stalls, no beat is skipped, so a feather can't come and go unseen.
+  claim if old @scene is :playing(before) and @scene is :playing(after) {
+    Int(after.beat()) <= Int(before.beat()) + 1
+  }
+
   if edit @scene is :playing(trial) {
-    trial.elapsed_ms = min(trial.elapsed_ms + ms, Beat.aiming.ends)
+    trial.elapsed_ms = min(trial.elapsed_ms + min(ms, longest_frame_ms), Beat.aiming.ends)
   }
 }
 

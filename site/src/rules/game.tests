@@ -11,8 +11,12 @@ fn started() -> Game {
   game
 }
 
+fn pass_time(edit game: Game, ms: Size) {
+  for _ in 0..ms { game.advance(1) }
+}
+
 fn answer(edit game: Game, needle: Tilt) {
-  game.advance(2600)
+  pass_time(edit game, 2600)
   game.aim(needle)
   game.seal(0)
 }
@@ -25,7 +29,7 @@ fn recorded(game: Game) -> List<Tilt> { game.study.current?.needles else [] }
 
 test "the needle can't be turned or sealed until the feather has been hidden for a while" {
   var game = started()
-  game.advance(2599)
+  pass_time(edit game, 2599)
   game.aim(40)
   game.seal(0)
   expect recorded(game).is_empty()

@@ -14,6 +14,9 @@ pub table Beat | starts: Int | ends: Int {
   aiming       | 2600        | 2750
 }
 
+// Each beat begins as the one before it ends.
+claim every i in 1..Beat.all.size { Beat.all[i].starts == Beat.all[i - 1].ends }
+
 pub data Trial {
   purpose: Purpose,
   feather: Tilt,
