@@ -1,5 +1,6 @@
 // What the player can do, and when. The caller picks each needle's start at random, so that it
 // hints at neither this feather nor the last answer.
+import ./round { Round }
 import ./sequence { Sequence }
 import ./study { Study }
 import ./tilt { Tilt }
@@ -27,6 +28,18 @@ pub type Game { pub readonly study: Study, pub readonly scene: Scene = :resting 
         or old @scene is :playing(before) and trial == Trial { ..before, needle: trial.needle }
     }
   }
+  // Only sealing one feather lets a measured one fall, so no break can come between the two.
+  claim every method except [seal] {
+    if @is_measuring() { old @is_measuring() }
+  }
+
+// A round's first feather is recorded, but isn't measured.
+spec fn Game.is_measuring(self) -> Bool {
+  @scene is :playing(trial)
+    and trial.purpose == :recorded
+    and @study.current is some(round)
+    and round.needles.size > 0
+}
 
 // The trial shows the sequence's next feather, straight after the one that was planned before it.
 spec fn is_in_order(trial: Trial, study: Study) -> Bool {
@@ -54,6 +67,22 @@ pub fn Game.practice(edit self, feather: Tilt, needle: Tilt) {
 
 // Goes on with the round that's under way, or else begins one with this sequence.
 pub fn Game.play(edit self, sequence: Sequence, needle: Tilt) {
+  claim if old @study.current is none and old @study.finished.size < 3 {
+    @study.current == some(Round { sequence })
+  } else {
+    @study == old @study
+  }
+
+  // After a break, the last feather that was answered falls again first.
+  claim if @study.current is some(round) {
+    @scene is :playing(trial)
+      and trial.needle == needle
+      and trial.purpose == if round.needles.is_empty() { :recorded } else { :reminder }
+      and trial.feather == round.sequence.tilts[max(round.needles.size - 1, 0)]
+  } else {
+    @scene == :resting
+  }
+
   @scene = :resting
   @study.begin_round(sequence)
   round = @study.current else return
@@ -63,7 +92,11 @@ pub fn Game.play(edit self, sequence: Sequence, needle: Tilt) {
   })
 }
 
-pub fn Game.pause(edit self) { @scene = :resting }
+pub fn Game.pause(edit self) {
+  claim @scene == :resting
+
+  @scene = :resting
+}
 
 // Lets one frame's time pass.
 pub fn Game.advance(edit self, ms: u16) {
@@ -86,6 +119,12 @@ pub fn Game.advance(edit self, ms: u16) {
 }
 
 pub fn Game.aim(edit self, needle: Tilt) {
+  claim if old @is_aiming() {
+    @is_aiming() and @scene is :playing(trial) and trial.needle == needle
+  } else {
+    identical(self, old self)
+  }
+
   if not @is_aiming() { return }
   if edit @scene is :playing(trial) { trial.needle = needle }
 }
@@ -100,6 +139,18 @@ pub fn Game.seal(edit self, next_needle: Tilt) {
     @study.all_needles() == old @study.all_needles() + [sealed.needle]
   } else {
     identical(@study, old @study)
+  }
+
+  // Until the round ends, the next feather falls at once, after the one that was really on show.
+  claim if old @is_aiming() and old @scene is :playing(sealed) and sealed.purpose != :practice {
+    if @study.current is none {
+      @scene == :resting
+    } else {
+      @is_measuring()
+        and @scene is :playing(next)
+        and next.follows == sealed.feather
+        and next.needle == next_needle
+    }
   }
 
   if not @is_aiming() { return }

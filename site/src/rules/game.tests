@@ -1,4 +1,6 @@
+import json
 import random
+import ./answer { Answer }
 
 fn sequence_of(seed: Int) -> Sequence {
   var rng = random.new(seed)
@@ -67,4 +69,49 @@ test "a practice feather is reviewed, and isn't recorded" {
   answer(edit game, 35)
   expect game.scene is :reviewing(trial) and trial.feather == 30 and trial.needle == 35
   expect game.study == Study()
+}
+
+type Step = play | practice | pause | reload | wait(u8) | press(Tilt) | answer(Tilt) | ten_answers
+
+// What a person who watched the screen would have written down.
+data Notebook { last_sealed: Tilt? = none, answers: List<Answer> = [] }
+
+fn press(edit game: Game, edit notes: Notebook, needle: Tilt) {
+  if game.scene is :playing(trial) and trial.elapsed_ms >= 2600 {
+    if trial.purpose == :recorded and recorded(game).size > 0 {
+      previous = notes.last_sealed else panic("a measured feather came straight after a break")
+      notes.answers.push(Answer { previous, feather: trial.feather, needle })
+    }
+
+    notes.last_sealed = trial.feather
+  }
+
+  game.aim(needle)
+  game.seal(0)
+}
+
+test "whatever the player does, what's measured is what they saw and answered" (steps: List<Step>) {
+  var game = started(), notes = Notebook {}
+  for i, step in steps {
+    if step is :play | :practice | :pause | :reload { notes.last_sealed = none }
+    match step {
+      :play => game.play(sequence_of(i), 0)
+      :practice => game.practice(30, 0)
+      :pause => game.pause()
+      :reload => game = Game(json.decode<Study>(json.encode(game.study)))
+      :wait(ms) => game.advance(ms)
+      :press(needle) => press(edit game, edit notes, needle)
+      :answer(needle) => {
+        pass_time(edit game, 2600)
+        press(edit game, edit notes, needle)
+      }
+      :ten_answers => for needle in 0..10 {
+        pass_time(edit game, 2600)
+        press(edit game, edit notes, Tilt(needle))
+      }
+    }
+
+    measured = game.study.finished.flat_map(round => round.answers())
+    expect measured + (game.study.current?.answers() else []) == notes.answers
+  }
 }
