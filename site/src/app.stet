@@ -19,6 +19,9 @@ claim never uses Game.new except [play.saved_game]
 // A tab looks for other tabs' answers each time before it saves its own.
 claim before play.save() { play.catch_up called }
 
+// Every round that's played is dealt afresh.
+claim before Game.play(_, sequence, _) { play.fresh_sequence returned sequence }
+
 // The answers never leave the browser.
 claim never uses network
 

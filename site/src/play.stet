@@ -54,11 +54,21 @@ fn save() {
 
 fn any_tilt() -> Tilt { Random.below(360) }
 
+fn fresh_sequence() -> Sequence {
+  // The seed is the browser's own randomness.
+  claim random.new called
+  claim before random.new(seed) {
+    last Random.bytes returned bytes and seed == bytes.load_le64(0)
+  }
+
+  var rng = random.new(Random.bytes(8).load_le64(0))
+  Sequence(edit rng)
+}
+
 pub fn begin() {
   catch_up()
-  var rng = random.new(Random.bytes(8).load_le64(0))
   @detour = none
-  @game.play(Sequence(edit rng), any_tilt())
+  @game.play(fresh_sequence(), any_tilt())
   save()
 }
 

@@ -3,6 +3,7 @@ import ./fixtures
 import ./player {
   answer, color_on_knot, heading, is_blue, needle_of, open_page, saved_round, wait_for_needle,
 }
+import ./rules/sequence
 
 with test_tabs
 
@@ -45,6 +46,28 @@ test "the feather is seen lying still even if every frame stalls for a second" {
   }
 
   expect was_seen and tab.is_enabled("Seal it")
+}
+
+test "each player, each fresh start and each further round gets its own start and order" {
+  var dealt = List<List<Tilt>>()
+  for browser in ["ann", "bo"] {
+    tab = test_tabs.open_tab("/", browser: browser)
+    tab.click("Begin")
+    dealt.push(saved_round(tab).sequence.tilts)
+    tab.click("Pause")
+    tab.click("Start over")
+    tab.click("Melt it")
+    tab.click("Begin")
+    dealt.push(saved_round(tab).sequence.tilts)
+  }
+
+  returning = fixtures.open_saved(fixtures.study_text([fixtures.drawn_misses]))
+  returning.click("Add 37 more feathers")
+  dealt.push(saved_round(returning).sequence.tilts)
+  dealt.push(player.saved_study(returning).finished[0].sequence.tilts)
+
+  expect Set.of(dealt.map(tilts => tilts[0])).size == 6
+  expect Set.of(dealt.map(tilts => sequence.steps_of(tilts))).size == 6
 }
 
 test "the needle starts somewhere new for each feather" {
