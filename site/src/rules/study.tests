@@ -79,3 +79,25 @@ test "a saved study reads back, unless its sequence has been unbalanced" {
   damaged = text.replace("\"tilts\":[{first},", "\"tilts\":[{(first + 1) % 360},")
   expect damaged != text and json.try_decode<Study>(damaged) is none
 }
+
+// A round with this many answers, as it's saved.
+fn round_text(answers: Size, needle: Int = 0) -> Text {
+  needles = json.encode(List.filled(answers, needle))
+  `{"sequence":` + json.encode(any_sequence()) + `,"needles":` + needles + `}`
+}
+
+fn reads_back(finished: [Text], current: Str = "null") -> Bool {
+  text = `{"finished":[` + finished.join(",") + `],"current":` + current + `}`
+  json.try_decode<Study>(text) is not none
+}
+
+test "a saved study is refused if it has a part round among the finished, or too much" {
+  whole = round_text(37)
+  expect reads_back([whole, whole, whole]) and reads_back([whole, whole], current: round_text(36))
+
+  expect not reads_back([round_text(36)]) and not reads_back([round_text(38)])
+  expect not reads_back([whole, whole, whole, whole])
+  expect not reads_back([whole, whole, whole], current: round_text(0))
+  expect not reads_back([], current: whole)
+  expect not reads_back([round_text(37, needle: 360)])
+}

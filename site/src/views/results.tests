@@ -61,6 +61,25 @@ test "more rounds can be added, up to three, and are measured together" {
   expect full.is_visible("Begin")
 }
 
+test "a third round counts toward the verdict, the size and the table" {
+  // The first two rounds alone would give 0.4°, and no verdict.
+  tab = open_results([upright_misses, upright_misses, drawn_misses])
+  expect heading(tab) == "The answers lean toward the feather before"
+  expect summary(tab).contains("needle 2.5° toward")
+  expect tab.has_text(css(".method"), "9 times clockwise and 9 times counterclockwise")
+  tab.click(css("summary"))
+  tab.click("Feather")
+  tab.click("Feather")
+  expect tab.texts(css("tbody tr"))[0].starts_with("Round 3, feather 37 ")
+}
+
+test "a pull that 3% of shuffles match isn't claimed, since the three looks share the 5%" {
+  tab = open_results([pushed_misses, drawn_misses, drawn_misses])
+  expect heading(tab) == "No pull stands out from chance"
+  expect summary(tab).contains("leans 2.6° toward the last feather, but that may be luck.")
+  expect tab.has_text(css(".method"), "at most 14 shuffles")
+}
+
 test "the table lists each measured answer, and can be sorted" {
   tab = open_results([drawn_misses])
   tab.click(css("summary"))
