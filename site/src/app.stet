@@ -22,6 +22,9 @@ claim before play.save() { play.catch_up called }
 // Every round that's played is dealt afresh.
 claim before Game.play(_, sequence, _) { play.fresh_sequence returned sequence }
 
+// A measured feather's needle starts anywhere at all, so that it hints at no answer.
+claim before Game.seal(_, needle) { Random.below(360) returned needle }
+
 // The answers never leave the browser.
 claim never uses network
 

@@ -4,6 +4,7 @@ import ./player {
   answer, color_on_knot, heading, is_blue, needle_of, open_page, saved_round, wait_for_needle,
 }
 import ./rules/sequence
+import ./rules/tilt
 
 with test_tabs
 
@@ -30,6 +31,16 @@ test "the planned feather lands, and then the resin hides all of it" {
   expect shows_feather(tab, planned)
   wait(700ms)
   for distance in [-130.0, -60.0, 0.0, 60.0, 130.0] {
+    expect color_on_knot(tab, planned, distance).r > 190
+  }
+
+  // It's still hidden while the needle is turned across it.
+  wait(1s)
+  player.point_toward(tab, planned + 90)
+  tab.pointer_down()
+  wait(200ms)
+  expect needle_of(tab) == tilt.turn_between(0, (planned + 90) % 360)
+  for distance in [-130.0, -60.0, 60.0, 130.0] {
     expect color_on_knot(tab, planned, distance).r > 190
   }
 }
@@ -104,6 +115,16 @@ test "any break keeps the answers, and the last feather falls again before the n
   expect shows_feather(tab, saved_round(tab).sequence.tilts[1])
   answer(tab, 77)
   expect heading(tab) == "Feather 3 of 37" and saved_round(tab).needles == [20, 300]
+}
+
+test "the answer that ends a round is saved too" {
+  tab = fixtures.open_saved(`{"current":` + fixtures.round_text(fixtures.drawn_misses[..36]) + `}`)
+  tab.click("Continue")
+  answer(tab, 0)
+  answer(tab, 64)
+  tab.reload()
+  expect heading(tab) == "The answers lean toward the feather before"
+  expect player.saved_study(tab).finished[0].needles[36] == 64
 }
 
 test "starting over asks first" {

@@ -30,6 +30,16 @@ fn Stage.bead(self, index: Int) -> Disc {
 }
 
 pub fn Stage.draw(self, pen: Pen, game: Game, seconds: F64) {
+  // During a turn, no feather is drawn at any tilt but its own, or once the resin has covered it.
+  // The needle comes 900 ms after that.
+  claim before feather.draw(_, degrees) {
+    if game.scene is :playing(trial) { degrees == trial.feather and trial.elapsed_ms < 1700 }
+  }
+
+  claim before needle.draw(_, tilt) {
+    game.scene is :playing(trial) and tilt == trial.needle and trial.elapsed_ms >= 2600
+  }
+
   pen.clear_rect(0, 0, @width, @height)
   sealed = game.study.current?.needles.size else 0
   match game.scene {

@@ -19,6 +19,16 @@ test "the shuffles of three answers give all six orders about equally often" {
   }
 }
 
+test "the shuffles of three rounds move each answer all over the order" {
+  orders = shuffled_orders(List.filled_by(108, i => Int(i)))
+  for answer in 0..108 {
+    for round in 0..3 {
+      // A fair shuffle gives 333, with a standard deviation of 15.
+      expect 260 < orders.count(order => order[round * 36..(round + 1) * 36].has(answer)) < 410
+    }
+  }
+}
+
 test "answers that all lean alike never stand out" (lean: i8, tugs: List<i8>) {
   found = contest(tugs.map(_ => Int(lean)), tugs.map(tug => Int(tug)))
   expect found.matches() == 999 and found.verdict(1) == :unclear

@@ -3,13 +3,13 @@
 import math { pi }
 import random
 import ./chance { RoundCount }
-import ./sequence { Sequence }
+import ./sequence { Sequence, planned_steps }
 import ./study { Study }
 
 type Spread = Int where 0 <= it <= 90
 
 // One measured answer. The terms are a constant, the two likings and the shape of a pull.
-data Row { terms: List<F64>, miss: F64 }
+data Row { gap: F64, terms: List<F64>, miss: F64 }
 
 // Each needle is left up to `spread` degrees from its feather, by either of its ends.
 fn scattered_study(seed: Int, rounds: RoundCount, spread: Spread) -> Study {
@@ -42,6 +42,7 @@ fn rows_of(study: Study) -> List<Row> {
       gap = within_quarter_turn(tilts[i - 1] - tilts[i])
       shape = gap / 25.0 * (0.5 - gap * gap / 1250.0).exp()
       rows.push(Row {
+        gap,
         terms: [1.0, -(2.0 * angle).sin(), -(4.0 * angle).sin(), shape],
         miss: within_quarter_turn(round.needles[i] - tilts[i]).clamp(-30.0, 30.0),
       })
@@ -72,7 +73,7 @@ fn least_squares(rows: [Row], count: Size) -> List<F64> {
   List.filled_by(count, i => equations[i][count] / equations[i][i])
 }
 
-test "the habit, the leans and the pull match a plain fit" (
+test "the habit, the leans, their averages and the pull match a plain fit" (
   seed: u32,
   rounds: RoundCount,
   spread: Spread,
@@ -90,6 +91,15 @@ test "the habit, the leans and the pull match a plain fit" (
   for i, row in rows {
     habitual = clockwise + upright * row.terms[1] + square * row.terms[2]
     expect found.leans[i].is_near(row.miss - habitual, 0.001)
+  }
+
+  for step in planned_steps {
+    var total = 0.0
+    for i, row in rows {
+      if row.gap == F64(step) { total += found.leans[i] }
+    }
+
+    expect found.mean_lean(step).is_near(total / F64(3 * rounds), 0.001)
   }
 
   // The page scores in thousandths, and shows the pull to a tenth of a degree.
