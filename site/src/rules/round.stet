@@ -38,8 +38,19 @@ pub fn Round.answers(self) -> List<Answer> {
   })
 }
 
+pub proof fn gaps_are_balanced(rounds: [Round], gap: Int) {
+  require planned_steps.has(gap) and every round in rounds { round.is_finished() }
+  claim rounds.flat_map(round => round.answers()).count(answer => answer.gap() == gap)
+    == 3 * rounds.size
+
+  if rounds.size > 0 {
+    gaps_are_balanced(rounds[..rounds.size - 1], gap)
+    one_round_is_balanced(rounds[rounds.size - 1], gap)
+  }
+}
+
 // A gap is a step seen from its other end, so a whole round's gaps are balanced as its steps are.
-pub proof fn gaps_are_balanced(round: Round, gap: Int) {
+proof fn one_round_is_balanced(round: Round, gap: Int) {
   require round.is_finished() and planned_steps.has(gap)
   claim round.answers().count(answer => answer.gap() == gap) == 3
 

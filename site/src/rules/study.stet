@@ -78,11 +78,12 @@ pub fn Study.findings(self) -> Findings? {
   }
 
   rounds = try RoundCount.of(@finished.size)
+  answers = @finished.flat_map(round => round.answers())
   prove every gap in planned_steps {
-    every whole in @finished { whole.answers().count(answer => answer.gap() == gap) == 3 }
+    answers.count(answer => answer.gap() == gap) == 3 * @finished.size
   } by {
-    round.gaps_are_balanced(whole, gap)
+    round.gaps_are_balanced(@finished, gap)
   }
 
-  Findings(@finished.flat_map(round => round.answers()), rounds)
+  Findings(answers, rounds)
 }
