@@ -13,27 +13,54 @@ One round often can't tell a pull of a few degrees from luck, and the page then 
 
 It's written in Stet, whose pages are experimental. It has been tried only in Chromium, and only by simulated players.
 
+## An open question
+
+Should a liking for where the feather's tip points be removed too? The spec names only upright and level, which are the same for both ends of a feather, so it isn't. Of 40,000 made-up players who always turned the tip up to 10° toward the top, with no other error at all, 5.2% were told of a pull, which is just over rule 3's allowance. The ten kinds of player in the tests, one of whom does the same more mildly and unsteadily, came to between 3.9% and 4.2%.
+
 ## The rules
 
 1. **The steps are balanced.** A round steps by 10°, 20°, 30°, 45°, 60° and 75°, three times in each direction, in a random order from a random start. Only whole rounds are measured, without their first feather, which has none before it.
 2. **Habit is removed first.** A least-squares fit takes out a liking for upright or level, a liking for or against the diagonals, and a constant lean. The pull is the height of a curve that's fitted to what's left. That curve's shape is fixed, and peaks at a gap of 25°. A miss of over 30° counts as 30°, since dropping it would unbalance the steps.
 3. **An effect has to beat the shuffles.** What's left of the answers is dealt out to the same steps in 999 shuffled orders. An effect is claimed only if at most 19 of those lean as hard in either direction, or 14 after a second or third round. That shares a 5% allowance for flukes among the three looks.
 4. **A break doesn't break the chain.** After a pause, a reload or a hidden tab, the last feather falls again without being recorded, so the next one still follows it. A feather that was interrupted is therefore seen twice.
+5. **Each feather is seen, and then hidden.** It's covered 1.7 seconds into its turn, and the needle comes 0.9 seconds later, at a random tilt. A stalled frame counts as 0.2 seconds at most.
+6. **Answers are kept.** Only "Start over" erases them. A tab follows what other tabs have saved, and never writes over it. But if two tabs save within a few milliseconds, one answer may be lost, and a saved study that can't be read counts as empty.
 
 ## What's proved
 
-- Every sequence, even one that's read back from storage, uses each planned step three times in each direction, and no other step.
+The proofs are about calls that return, and those about the whole page assume that Stet's runtime behaves as its model says.
+
+**The steps**
+- Every sequence, even one that's read back from storage, uses each planned step three times in each direction, and no other step. That the planned sizes are rule 1's is only tested.
+- Each new round's sequence comes from a call that seeds a generator from the browser's randomness. That the start and the order then come out fair is only tested.
+
+**The verdict**
 - The finished rounds are all whole, and there are at most three. Each answer of a round is paired with its own feather and the one before.
-- A recorded feather is always the next in its sequence, and is marked as following the one that was planned before it.
-- Sealing does nothing until the needle's turn has come. It then adds just that needle to the answers, or nothing for a practice or a repeated feather, and changes no earlier answer. When that turn comes is only tested.
-- There are 999 shuffles, and each is a reordering of the same leans. An effect is claimed exactly when the real score isn't zero and no more shuffles match it than rule 3 allows, and never in the direction opposite to that score. Working out the scores is only tested.
-- "Start over" runs only after the player has confirmed it.
+- A study's findings rest on every measured answer of every finished round and on no others, with the allowance for that many rounds. Among those answers, each planned step comes up three times a round in each direction.
+- What's scored is each miss, held to 30°, less the fitted habit at its feather's tilt. A score is the sum of those leans, each times the curve's height at its gap. The fit, the curve's shape and the rounding to thousandths are only tested.
+- There are 999 shuffles, and each is a reordering of the same leans, scored in the same way. That they're well mixed is only tested.
+- An effect is claimed exactly when the real score isn't zero and no more shuffles match it than rule 3 allows, and never in the direction opposite to that score.
+
+**Playing**
+- A recorded feather is always the next in its sequence. A measured one falls only when the feather that was planned before it has just been sealed, and going on after a break begins with the last one that was answered. That a hidden tab or a reload counts as a break is only tested.
+- Each turn starts from its beginning, and no frame, however long, skips any of falling, lying, flooding or being hidden. That the page draws every frame, and counts real time, is only tested.
+- Aiming and sealing do nothing until 2.6 seconds into a turn. Sealing then adds just that needle to the answers, or nothing for a practice or a repeated feather. The next needle starts at a fresh random tilt.
+- During a turn, the stage draws the feather only at its true tilt and only in the first 1.7 seconds, and the needle only from 2.6 seconds. What those drawings look like is only tested.
+
+**Keeping answers**
+- Beginning, continuing, practicing, pausing, aiming, sealing and the passing of time all keep every earlier answer with its own feather, and only sealing adds one.
+- "Start over" runs only after the player has confirmed it. The only other write to storage is a save, which first looks for other tabs' saves, and goes through an update that can't lose an answer. That the update's result is what gets written, and that each answer is saved, are only tested.
+- The page's code makes no use of the network.
 
 ## What's only tested
 
-- Removing the habit, and the size of the pull. These use floating point. They're tested on made-up players whose pull and habit are known, and against figures that were worked out separately.
-- How often luck fools the page. Of 400 made-up players with a habit and no pull, at most 5% may be told of one in three rounds.
-- All that's drawn and said, and the pointer, keys, timing and saving. Page tests play a whole round, and read back the words and the pixels of the feathers, ghosts and charts.
+Besides what's named above:
+
+- Fitting the habit, and the size of the pull. These use floating point. They're tested on made-up players whose pull and habit are known, and against a plain least-squares fit on generated answers.
+- How often luck fools the page. For each of ten kinds of habit, nine of which the fit doesn't match, at most 5% of 2,000 made-up players with no pull may be told of one in three rounds.
+- That the page shows the findings of the player's own study, all else that's drawn and said, and the pointer and keys. Page tests play a whole round, and read back the words and the pixels of the feathers, ghosts and charts. They also try stalled frames, full or damaged storage, and tabs that miss each other's saves.
+
+What's read from storage is checked against the rules for sequences and rounds as the page runs.
 
 ## The code
 
