@@ -141,6 +141,10 @@ pub fn Game.seal(edit self, next_needle: Tilt) {
     identical(@study, old @study)
   }
 
+  claim if old @is_aiming() and old @scene is :playing(sealed) and sealed.purpose == :practice {
+    @scene == :reviewing(sealed)
+  }
+
   // Until the round ends, the next feather falls at once, after the one that was really on show.
   claim if old @is_aiming() and old @scene is :playing(sealed) and sealed.purpose != :practice {
     if @study.current is none {
