@@ -1,6 +1,8 @@
 import random
 import ./robot { Robot }
+import ./sequence { Sequence }
 import ./study { Study }
+import ./tilt { radians }
 
 fn findings_for(robot: Robot, seed: Int, rounds: RoundCount = 1) -> Findings {
   var rng = random.stream(7, seed), study = Study()
@@ -42,6 +44,19 @@ test "a pull or a push is measured at its true size, beneath any habit" {
 test "a strong habit alone leaves no pull" {
   liking = each(Habit { upright: 20.0 }, Habit { upright: -20.0 }, Habit { square: 15.0 })
   expect findings_for(Robot { habit: liking }, each(0..20)).pull().abs() < 0.3
+}
+
+test "nor does remembering every feather with its tip nearer the top" {
+  var rng = random.new(each(0..20)), study = Study()
+  sequence = Sequence(edit rng)
+  study.begin_round(sequence)
+  for feather in sequence.tilts {
+    lift = (-10.0 * radians(feather).sin()).round().to_int() else panic("a miss is finite")
+    study.record((feather + lift).floor_mod(360))
+  }
+
+  found = study.findings() else panic("a round is finished")
+  expect found.pull().abs() < 0.3
 }
 
 test "a pull stands out exactly when it's beyond the reach of chance" {
