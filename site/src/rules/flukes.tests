@@ -36,13 +36,13 @@ fn Player.miss(self, feather: Tilt, index: Int, edit rng: Rng) -> F64 {
   }
 }
 
-fn is_fooled(player: Player, seed: Int) -> Bool {
-  var rng = random.stream(Int(player), seed), study = Study()
+fn is_fooled(edit rng: Rng, miss_at: fn(Tilt, Int, edit Rng) -> F64) -> Bool {
+  var study = Study()
   for _ in 0..3 {
     sequence = Sequence(edit rng)
     study.begin_round(sequence)
     for index, feather in sequence.tilts {
-      miss = player.miss(feather, index, edit rng).round().to_int() else panic("a miss is finite")
+      miss = miss_at(feather, index, edit rng).round().to_int() else panic("a miss is finite")
       study.record((feather + miss).floor_mod(360))
     }
 
@@ -57,5 +57,24 @@ fn is_fooled(player: Player, seed: Int) -> Bool {
 test "of 2,000 players with any one kind of habit, at most 5% are told of a pull" {
   set_time_limit(300s)
   player = each(Player.all)
-  expect List.filled_by(2000, seed => seed).count(seed => is_fooled(player, seed)) <= 100
+  fooled = List.filled_by(2000, seed => seed).count(seed => {
+    var rng = random.stream(Int(player), seed)
+    is_fooled(edit rng, (feather, index, edit luck) => player.miss(feather, index, edit luck))
+  })
+
+  expect fooled <= 100
+}
+
+// Any habit at all is a sum of waves around the circle of tilts. These players have just one wave,
+// which starts anywhere, and no unsteadiness to hide it.
+test "of 5,000 players whose misses follow any one wave of tilt, at most 5% are told of a pull" {
+  set_time_limit(300s)
+  crests = each(1..=8)
+  fooled = List.filled_by(5000, seed => seed).count(seed => {
+    var rng = random.stream(100 + crests, seed)
+    start = rng.below(360)
+    is_fooled(edit rng, (feather, _, edit _) => 10.0 * radians(crests * feather + start).sin())
+  })
+
+  expect fooled <= 250
 }
