@@ -13,14 +13,10 @@ One round often can't tell a pull of a few degrees from luck, and the page then 
 
 It's written in Stet, whose pages are experimental. It has been tried only in Chromium, and only by simulated players.
 
-## An open question
-
-Should a liking for where the feather's tip points be removed too? The spec names only upright and level, which are the same for both ends of a feather, so it isn't. Of 40,000 made-up players who always turned the tip up to 10° toward the top, with no other error at all, 5.2% were told of a pull, which is just over rule 3's allowance. The ten kinds of player in the tests, one of whom does the same more mildly and unsteadily, came to between 3.9% and 4.2%.
-
 ## The rules
 
 1. **The steps are balanced.** A round steps by 10°, 20°, 30°, 45°, 60° and 75°, three times in each direction, in a random order from a random start. Only whole rounds are measured, without their first feather, which has none before it.
-2. **Habit is removed first.** A least-squares fit takes out a liking for upright or level, a liking for or against the diagonals, and a constant lean. The pull is the height of a curve that's fitted to what's left. That curve's shape is fixed, and peaks at a gap of 25°. A miss of over 30° counts as 30°, since dropping it would unbalance the steps.
+2. **Habit is removed first.** A least-squares fit takes out a liking for upright or level, a liking for or against the diagonals, a liking for the tip to point up or down, and a constant lean. The pull is the height of a curve that's fitted to what's left. That curve's shape is fixed, and peaks at a gap of 25°. A miss of over 30° counts as 30°, since dropping it would unbalance the steps.
 3. **An effect has to beat the shuffles.** What's left of the answers is dealt out to the same steps in 999 shuffled orders. An effect is claimed only if at most 19 of those lean as hard in either direction, or 14 after a second or third round. That shares a 5% allowance for flukes among the three looks.
 4. **A break doesn't break the chain.** After a pause, a reload or a hidden tab, the last feather falls again without being recorded, so the next one still follows it. A feather that was interrupted is therefore seen twice.
 5. **Each feather is seen, and then hidden.** It's covered 1.7 seconds into its turn, and the needle comes 0.9 seconds later, at a random tilt. A stalled frame counts as 0.2 seconds at most.
@@ -57,7 +53,7 @@ The proofs are about calls that return, and those about the whole page assume th
 Besides what's named above:
 
 - Fitting the habit, and the size of the pull. These use floating point. They're tested on made-up players whose pull and habit are known, and against a plain least-squares fit on generated answers.
-- How often luck fools the page. For each of ten kinds of habit, nine of which the fit doesn't match, at most 5% of 2,000 made-up players with no pull may be told of one in three rounds.
+- How often luck fools the page. For each of ten kinds of habit, eight of which the fit doesn't match, at most 5% of 2,000 made-up players with no pull may be told of one in three rounds. The same goes for 5,000 players whose misses follow a wave around the circle of tilts, for each number of crests from one to eight.
 - That the page shows the findings of the player's own study, all else that's drawn and said, and the pointer and keys. Page tests play a whole round, and read back the words and the pixels of the feathers, ghosts and charts. They also try stalled frames, full or damaged storage, and tabs that miss each other's saves.
 
 What's read from storage is checked against the rules for sequences and rounds as the page runs.

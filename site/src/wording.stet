@@ -44,7 +44,8 @@ fn direction(is_toward: Bool) -> Str {
 pub fn habit_parts(habit: Habit) -> Text {
   upright = leaning(habit.upright, "toward upright", "toward level")
   square = leaning(habit.square, "away from the diagonals", "toward the diagonals")
-  "{upright}, {square} and {leaning(habit.clockwise, "clockwise", "counterclockwise")}"
+  tip = leaning(habit.tip_up, "toward tip up", "toward tip down")
+  "{upright}, {square}, {tip} and {leaning(habit.clockwise, "clockwise", "counterclockwise")}"
 }
 
 fn leaning(degrees: F64, positive: Str, negative: Str) -> Text {

@@ -2,7 +2,6 @@
 import browser
 import ../rules/findings { Findings }
 import ../rules/sequence { planned_steps }
-import ../rules/tilt { turn_between }
 import ./amber
 import ./pen { Disc, Pen, fill_disc, line, stroke, within }
 import ./plot { Plot }
@@ -27,17 +26,18 @@ pub fn draw_steps(pen: Pen, width: F64, height: F64, found: Findings) {
 }
 
 pub fn draw_habit(pen: Pen, width: F64, height: F64, found: Findings) {
-  limit = plot.limit_for(found.answers.map(answer => answer.counted_miss()), 4.0)
-  frame = Plot { width, height, x_limit: 90.0, y_low: -limit, y_high: limit }
+  misses = found.answers.map(answer => answer.counted_miss())
+  limit = plot.limit_for(misses + List.filled_by(360, tilt => found.habit.miss_at(tilt)), 4.0)
+  frame = Plot { width, height, x_limit: 180.0, y_low: -limit, y_high: limit }
   frame.draw_degree_lines(pen)
   for (tilt, name) in [
-    (-90.0, "level"), (-45.0, "left"), (0.0, "upright"), (45.0, "right"), (90.0, "level"),
+    (-180.0, "down"), (-90.0, "left"), (0.0, "up"), (90.0, "right"), (180.0, "down"),
   ] {
     frame.label_x(pen, tilt, name)
   }
 
   for answer in found.answers {
-    frame.draw_speck(pen, F64(turn_between(0, answer.feather)), answer.counted_miss())
+    frame.draw_speck(pen, F64((answer.feather + 180) % 360 - 180), answer.counted_miss())
   }
 
   pen.begin_path()

@@ -63,9 +63,10 @@ pub fn Plot.label_degrees(self, pen: Pen, values: [F64]) {
 
 fn degrees_text(value: F64) -> Text { "{value.to_fixed(0).replace("-", "−")}°" }
 
-// Adds a curve over all tilts from -90 to 90 degrees to the pen's path.
+// Adds a curve over each whole degree of the chart's width to the pen's path.
 pub fn Plot.trace(self, pen: Pen, height_at: fn(Int) -> F64) {
-  for degrees in -90..=90 { pen.line_to(@x(F64(degrees)), @y(height_at(degrees))) }
+  limit = @x_limit.to_int() else panic("a chart's width is finite")
+  for degrees in -limit..=limit { pen.line_to(@x(F64(degrees)), @y(height_at(degrees))) }
 }
 
 // One answer. If it's off the chart, it's drawn as a ring at the edge.

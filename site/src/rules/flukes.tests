@@ -6,7 +6,7 @@ import ./sequence { Sequence }
 import ./study { Study }
 import ./tilt { Tilt, radians, turn_between }
 
-// The fit matches only the first of these exactly.
+// The fit matches only `fitted` and `lifts_the_tip` exactly.
 type Player =
   | fitted
   | snaps_to_upright_or_level

@@ -11,14 +11,20 @@ pub data Habit {
   upright: F64 = 0.0,
   // Leans answers toward the nearer of upright and level, or toward the diagonals if it's negative.
   square: F64 = 0.0,
+  // Turns the feather's tip toward the top, or toward the bottom if it's negative.
+  tip_up: F64 = 0.0,
 }
 
 fn toward_upright(tilt: Tilt) -> F64 { -radians(2 * tilt).sin() }
 fn toward_square(tilt: Tilt) -> F64 { -radians(4 * tilt).sin() }
+fn toward_tip_up(tilt: Tilt) -> F64 { -radians(tilt).sin() }
 
 // The miss that this habit alone would give.
 pub fn Habit.miss_at(self, tilt: Tilt) -> F64 {
-  @clockwise + @upright * toward_upright(tilt) + @square * toward_square(tilt)
+  @clockwise
+    + @upright * toward_upright(tilt)
+    + @square * toward_square(tilt)
+    + @tip_up * toward_tip_up(tilt)
 }
 
 // Finds the habit that best explains the misses, by least squares.
@@ -27,9 +33,11 @@ pub fn fit(tilts: [Tilt], misses: [F64]) -> Habit {
 
   uprights = tilts.map(tilt => toward_upright(tilt))
   squares = tilts.map(tilt => toward_square(tilt))
-  (upright, square) = best_mix(centered(uprights), centered(squares), centered(misses))
-  clockwise = mean(misses) - upright * mean(uprights) - square * mean(squares)
-  Habit { clockwise, upright, square }
+  tips = tilts.map(tilt => toward_tip_up(tilt))
+  (upright, square, tip_up) =
+    best_mix(centered(uprights), centered(squares), centered(tips), centered(misses))
+  clockwise = mean(misses) - upright * mean(uprights) - square * mean(squares) - tip_up * mean(tips)
+  Habit { clockwise, upright, square, tip_up }
 }
 
 // What's left of each miss once the habit has been taken out.
@@ -38,14 +46,24 @@ pub fn remove(tilts: [Tilt], misses: [F64]) -> List<F64> {
   List.filled_by(misses.size, i => misses[i] - habit.miss_at(tilts[i]))
 }
 
-// How much of `a` and of `b` add up to the nearest thing to `target`.
-fn best_mix(a: [F64], b: [F64], target: [F64]) -> (F64, F64) {
-  // This keeps the determinant above zero when the tilts are too alike to tell `a` from `b`.
+// How much of `a`, `b` and `c` add up to the nearest thing to `target`, by Cramer's rule.
+fn best_mix(a: [F64], b: [F64], c: [F64], target: [F64]) -> (F64, F64, F64) {
+  // This keeps the determinant above zero when the tilts are too alike to tell the parts apart.
   slack = 1e-6
-  (aa, ab, bb) = (dot(a, a) + slack, dot(a, b), dot(b, b) + slack)
-  (along_a, along_b) = (dot(a, target), dot(b, target))
-  determinant = aa * bb - ab * ab
-  ((along_a * bb - along_b * ab) / determinant, (along_b * aa - along_a * ab) / determinant)
+  with_a = (dot(a, a) + slack, dot(a, b), dot(a, c))
+  with_b = (dot(b, a), dot(b, b) + slack, dot(b, c))
+  with_c = (dot(c, a), dot(c, b), dot(c, c) + slack)
+  with_target = (dot(target, a), dot(target, b), dot(target, c))
+  whole = determinant(with_a, with_b, with_c)
+  (
+    determinant(with_target, with_b, with_c) / whole,
+    determinant(with_a, with_target, with_c) / whole,
+    determinant(with_a, with_b, with_target) / whole,
+  )
+}
+
+fn determinant(a: (F64, F64, F64), b: (F64, F64, F64), c: (F64, F64, F64)) -> F64 {
+  a.0 * (b.1 * c.2 - b.2 * c.1) - a.1 * (b.0 * c.2 - b.2 * c.0) + a.2 * (b.0 * c.1 - b.1 * c.0)
 }
 
 fn mean(values: [F64]) -> F64 { math.sum(values) / F64(values.size) }

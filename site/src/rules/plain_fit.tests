@@ -8,7 +8,7 @@ import ./study { Study }
 
 type Spread = Int where 0 <= it <= 90
 
-// One measured answer. The terms are a constant, the two likings and the shape of a pull.
+// One measured answer. The terms are a constant, the three likings and the shape of a pull.
 data Row { gap: F64, terms: List<F64>, miss: F64 }
 
 // Each needle is left up to `spread` degrees from its feather, by either of its ends.
@@ -43,7 +43,7 @@ fn rows_of(study: Study) -> List<Row> {
       shape = gap / 25.0 * (0.5 - gap * gap / 1250.0).exp()
       rows.push(Row {
         gap,
-        terms: [1.0, -(2.0 * angle).sin(), -(4.0 * angle).sin(), shape],
+        terms: [1.0, -(2.0 * angle).sin(), -(4.0 * angle).sin(), -angle.sin(), shape],
         miss: within_quarter_turn(round.needles[i] - tilts[i]).clamp(-30.0, 30.0),
       })
     }
@@ -82,14 +82,15 @@ test "the habit, the leans, their averages and the pull match a plain fit" (
   found = study.findings() else panic("a round is finished")
   rows = rows_of(study)
 
-  [clockwise, upright, square] = least_squares(rows, 3) else panic("there are three weights")
+  [clockwise, upright, square, tip_up] = least_squares(rows, 4) else panic("there are four weights")
   expect found.habit.clockwise.is_near(clockwise, 0.001)
   expect found.habit.upright.is_near(upright, 0.001)
   expect found.habit.square.is_near(square, 0.001)
+  expect found.habit.tip_up.is_near(tip_up, 0.001)
 
   expect found.leans.size == rows.size
   for i, row in rows {
-    habitual = clockwise + upright * row.terms[1] + square * row.terms[2]
+    habitual = clockwise + upright * row.terms[1] + square * row.terms[2] + tip_up * row.terms[3]
     expect found.leans[i].is_near(row.miss - habitual, 0.001)
   }
 
@@ -103,5 +104,5 @@ test "the habit, the leans, their averages and the pull match a plain fit" (
   }
 
   // The page scores in thousandths, and shows the pull to a tenth of a degree.
-  expect found.pull().is_near(least_squares(rows, 4)[3], 0.02)
+  expect found.pull().is_near(least_squares(rows, 5)[4], 0.02)
 }

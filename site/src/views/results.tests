@@ -41,15 +41,15 @@ test "a liking for upright isn't taken for a pull" {
   // With the habit left in, this would be 2.0°.
   expect summary(tab).contains("leans 0.4° toward the last feather, but that may be luck.")
 
-  // Of 20,000 other shuffles, 69% leaned as hard.
+  // Of 20,000 other shuffles, 65% leaned as hard.
   matches = summary(tab).cut_text("answers, ").1?.cut(' ').0.to_int() else 0
-  expect 650 < matches < 735
+  expect 605 < matches < 690
 }
 
 test "more rounds can be added, up to three, and are measured together" {
   set_time_limit(120s)
   tab = open_results([drawn_misses, upright_misses])
-  expect summary(tab).contains("needle 3.5° toward")
+  expect summary(tab).contains("needle 3.6° toward")
     and tab.has_text(css(".eyebrow"), "74 feathers")
   tab.click("Add 37 more feathers")
   expect heading(tab) == "Feather 1 of 37"
@@ -76,7 +76,7 @@ test "a third round counts toward the verdict, the size and the table" {
 test "a pull that 3% of shuffles match isn't claimed, since the three looks share the 5%" {
   tab = open_results([pushed_misses, drawn_misses, drawn_misses])
   expect heading(tab) == "No pull stands out from chance"
-  expect summary(tab).contains("leans 2.6° toward the last feather, but that may be luck.")
+  expect summary(tab).contains("leans 2.7° toward the last feather, but that may be luck.")
   expect tab.has_text(css(".method"), "at most 14 shuffles")
 }
 
@@ -84,7 +84,7 @@ test "the table lists each measured answer, and can be sorted" {
   tab = open_results([drawn_misses])
   tab.click(css("summary"))
   expect tab.texts(css("tbody tr"))[..2]
-    == ["Round 1, feather 2 -5 75 -3 -5.6", "Round 1, feather 3 25 -30 -10 -3.2"]
+    == ["Round 1, feather 2 -5 75 -3 -5.5", "Round 1, feather 3 25 -30 -10 -3.2"]
   tab.click("Miss")
   tab.click("Miss")
   expect tab.texts(css("tbody tr"))[0] == "Round 1, feather 30 -45 60 64 22.3"
