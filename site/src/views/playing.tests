@@ -57,6 +57,17 @@ test "pressing twice, pressing early or holding the key seals only one feather" 
   expect heading(tab) == "Feather 2 of 37"
 }
 
+test "a drag that's still held when a feather is sealed doesn't take hold of the next needle" {
+  tab = aiming()
+  point_toward(tab, 30)
+  tab.pointer_down()
+  tab.press("space")
+  wait_for_needle(tab)
+  start = needle_of(tab)
+  point_toward(tab, 31)
+  expect start != 31 and needle_of(tab) == start
+}
+
 test "the keys still work after the button has been used" {
   tab = aiming()
   tab.click("Seal it")
