@@ -68,6 +68,65 @@ test "a drag that's still held when a feather is sealed doesn't take hold of the
   expect start != 31 and needle_of(tab) == start
 }
 
+type Grip = mouse | finger
+
+fn Grip.press(self, tab: BrowserTab, degrees: Int) {
+  if self == :finger {
+    return tab.finger_down("Needle", on_dial(degrees).0, on_dial(degrees).1)
+  }
+
+  point_toward(tab, degrees)
+  tab.pointer_down()
+}
+
+fn Grip.slide(self, tab: BrowserTab, degrees: Int) {
+  if self == :finger {
+    return tab.finger_move("Needle", on_dial(degrees).0, on_dial(degrees).1)
+  }
+
+  point_toward(tab, degrees)
+}
+
+fn Grip.lift(self, tab: BrowserTab) {
+  if self == :finger { tab.finger_up() } else { tab.pointer_up() }
+}
+
+test "however a turn ends, the next needle follows only a press that came after it" {
+  set_time_limit(120s)
+  grip = each(Grip.all)
+  tab = aiming()
+  grip.press(tab, 30)
+  match each(0..4) {
+    0 => tab.press("space")
+    1 => tab.press("enter")
+    2 => tab.press_in("Seal it", "enter")
+    else => {
+      tab.press("escape")
+      tab.press("enter")
+    }
+  }
+
+  start = needle_of(tab)
+  wait_for_needle(tab)
+  grip.slide(tab, start + 40)
+  expect needle_of(tab) == start
+  grip.lift(tab)
+  grip.press(tab, 50)
+  grip.slide(tab, 70)
+  expect needle_of(tab) == 70
+}
+
+test "a press that comes a little before the needle still takes hold of it" {
+  tab = aiming()
+  tab.press("space")
+  wait(2s)
+  grip = each(Grip.all)
+  grip.press(tab, 50)
+  wait_for_needle(tab)
+  grip.slide(tab, 70)
+  expect needle_of(tab) == 70
+}
+
 test "the keys still work after the button has been used" {
   tab = aiming()
   tab.click("Seal it")
