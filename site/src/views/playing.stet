@@ -52,6 +52,13 @@ view Dial(needle: Tilt, is_aiming: Bool) {
     if @holder == event.id { @holder = none }
   }
 
+  // A drag that outlasted its turn would snap the next needle to the last answer, like a pull.
+  task let_go_once_sealed {
+    run while not is_aiming
+
+    @holder = none
+  }
+
   <div
     id="dial"
     role="slider"
