@@ -8,7 +8,7 @@ One round often can't tell a pull of a few degrees from luck, and the page then 
 
     stet run --watch    # serves the page, and needs Node 22.15 or later
     stet prove          # proves the claims
-    stet test           # runs the tests, some of which need Chromium
+    stet test --scripts # runs the tests, some of which need Chromium and Python
     stet release        # writes the site to site/dist
 
 It's written in Stet, whose pages are experimental. It has been tried only in Chromium, and only by simulated players.
@@ -20,7 +20,7 @@ It's written in Stet, whose pages are experimental. It has been tried only in Ch
 3. **An effect has to beat the shuffles.** What's left of the answers is dealt out to the same steps in 999 shuffled orders. An effect is claimed only if at most 19 of those lean as hard in either direction, or 14 after a second or third round. That shares a 5% allowance for flukes among the three looks.
 4. **A break doesn't break the chain.** After a pause, a reload or a hidden tab, the last feather falls again without being recorded, so the next one still follows it. A feather that was interrupted is therefore seen twice.
 5. **Each feather is seen, and then hidden.** It's covered 1.7 seconds into its turn, and the needle comes 0.9 seconds later, at a random tilt. A drag ends when its feather is sealed, so it can't carry one answer into the next. A stalled frame counts as 0.2 seconds at most.
-6. **Answers are kept.** Only "Start over" erases them. A tab follows what other tabs have saved, and never writes over it. But if two tabs save within a few milliseconds, one answer may be lost, and a saved study that can't be read counts as empty.
+6. **Answers are kept.** Only "Start over" erases them, and they outlast a browser that crashes. A tab follows what other tabs have saved, and never writes over it. But if two tabs save within a few milliseconds, one answer may be lost, and a saved study that can't be read counts as empty.
 
 ## What's proved
 
@@ -54,7 +54,7 @@ Besides what's named above:
 
 - Fitting the habit, and the size of the pull. These use floating point. They're tested on made-up players whose pull and habit are known, and against a plain least-squares fit on generated answers.
 - How often luck fools the page. For each of ten kinds of habit, eight of which the fit doesn't match, at most 5% of 2,000 made-up players with no pull may be told of one in three rounds. The same goes for 5,000 players whose misses follow a wave around the circle of tilts, for each number of crests from one to eight.
-- That the page shows the findings of the player's own study, all else that's drawn and said, and the pointer and keys. Page tests play a whole round, and read back the words and the pixels of the feathers, ghosts and charts. They also try stalled frames, full or damaged storage, and tabs that miss each other's saves.
+- That the page shows the findings of the player's own study, all else that's drawn and said, and the pointer and keys. Page tests play a whole round, and read back the words and the pixels of the feathers, ghosts and charts. They also try stalled frames, full or damaged storage, and tabs that miss each other's saves. A script kills a real Chromium in the middle of a round.
 
 What's read from storage is checked against the rules for sequences and rounds as the page runs.
 

@@ -1,6 +1,6 @@
 // Finished studies for page tests to open.
 import json
-import test_tabs { BrowserTab, open_blank_tab, wait }
+import test_tabs { BrowserTab, open_tab, wait }
 
 // These take each planned step three times.
 pub const tilts: List<Int> = [
@@ -36,9 +36,10 @@ pub fn round_text(misses: [Int]) -> Text {
 }
 
 pub fn open_saved(text: Str) -> BrowserTab {
-  tab = open_blank_tab()
-  tab.store(:local, "study", text)
-  tab.visit("/")
+  // A test can only reach `:unsent` through a page that's open.
+  tab = open_tab("/")
+  tab.store(:unsent, "study", text, is_heard: false)
+  tab.reload()
   tab.set_frame_rate(5)
   tab
 }

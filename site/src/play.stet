@@ -7,7 +7,10 @@ import ./rules/study { Study }
 import ./rules/tilt { Tilt, Turn, turned }
 import ./rules/trial { Trial }
 
-live saved = storage.slot("study", Study(), on.outside_change: load())
+// Only the area `:unsent` outlasts a browser that's killed. The page used to save in `:local`, so a
+// study that's there stands in until the next save.
+live saved_long_ago = storage.slot("study", Study())
+live saved = storage.slot("study", @saved_long_ago.value, area: :unsent, on.outside_change: load())
 
 // Results that the player has asked to see in place of the woods.
 pub type Detour = example | earlier_rounds
@@ -80,6 +83,7 @@ pub fn take_detour(to: Detour?) { @detour = to }
 
 pub fn start_over() {
   @saved.set(Study())
+  @saved_long_ago.set(Study())
   load()
 }
 

@@ -151,10 +151,7 @@ test "a second tab takes over the round, and the first follows it" {
 }
 
 test "the game can be played when what's saved is damaged and nothing more can be saved" {
-  tab = open_blank_tab()
-  tab.store(:local, "study", `{"finished":[{"sequence":{"tilts":[1,2]},"needles":[]}]}`)
-  tab.visit("/")
-  tab.set_frame_rate(5)
+  tab = fixtures.open_saved(`{"finished":[{"sequence":{"tilts":[1,2]},"needles":[]}]}`)
   tab.set_storage_full(true)
   tab.click("Begin")
   answer(tab, 20)
@@ -163,7 +160,7 @@ test "the game can be played when what's saved is damaged and nothing more can b
 
 test "a tab that slept through another's round doesn't overwrite it" {
   tab = open_page()
-  tab.store(:local, "study", fixtures.study_text([fixtures.drawn_misses]), is_heard: false)
+  tab.store(:unsent, "study", fixtures.study_text([fixtures.drawn_misses]), is_heard: false)
   tab.click("Begin")
   expect player.saved_study(tab).finished.size == 1 and heading(tab) == "Feather 1 of 37"
 }
@@ -180,7 +177,7 @@ test "the string has a bead for each sealed feather" {
 test "nor does one that slept while a feather was waiting for its answer" {
   tab = after_two_answers()
   wait_for_needle(tab)
-  tab.store(:local, "study", fixtures.study_text([fixtures.drawn_misses]), is_heard: false)
+  tab.store(:unsent, "study", fixtures.study_text([fixtures.drawn_misses]), is_heard: false)
   tab.press("space")
   expect player.saved_study(tab).finished.size == 1 and player.saved_study(tab).current is none
   expect heading(tab) == "The answers lean toward the feather before"
@@ -189,7 +186,7 @@ test "nor does one that slept while a feather was waiting for its answer" {
 test "a tab that slept through another's starting over doesn't bring the answers back" {
   tab = after_two_answers()
   wait_for_needle(tab)
-  tab.store(:local, "study", "\{}", is_heard: false)
+  tab.store(:unsent, "study", "\{}", is_heard: false)
   tab.press("space")
   expect player.saved_study(tab) == Study() and tab.is_visible("Begin")
 }
@@ -217,4 +214,29 @@ test "starting over works when nothing more can be saved" {
   tab.click("Melt it")
   tab.click("Begin")
   expect heading(tab) == "Feather 1 of 37"
+}
+
+fn open_old_save() -> BrowserTab {
+  tab = open_blank_tab()
+  tab.store(:local, "study", `{"current":` + fixtures.round_text(fixtures.drawn_misses[..2]) + `}`)
+  tab.visit("/")
+  tab.set_frame_rate(5)
+  tab
+}
+
+test "a study that was saved in `:local` by an older page goes on" {
+  tab = open_old_save()
+  tab.click("Continue")
+  answer(tab, 0)
+  answer(tab, 50)
+  tab.reload()
+  expect tab.is_visible("3 of 37 feathers sealed") and saved_round(tab).needles == [66, 172, 50]
+}
+
+test "starting over melts that one too" {
+  tab = open_old_save()
+  tab.click("Start over")
+  tab.click("Melt it")
+  tab.reload()
+  expect tab.is_visible("Begin") and tab.stored(:local, "study") == `{"finished":[]}`
 }

@@ -55,7 +55,7 @@ pub fn answer(tab: BrowserTab, degrees: Int) {
 pub fn heading(tab: BrowserTab) -> Text { tab.texts(css("h1")).join("") }
 
 pub fn saved_study(tab: BrowserTab) -> Study {
-  json.try_decode<Study>(tab.stored(:local, "study") else "") else panic("no study is saved")
+  json.try_decode<Study>(tab.stored(:unsent, "study") else "") else panic("no study is saved")
 }
 
 pub fn saved_round(tab: BrowserTab) -> Round {

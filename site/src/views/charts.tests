@@ -90,6 +90,6 @@ test "a curve that may be luck is dashed" {
 
 test "the charts are repainted when another tab changes the study" {
   tab = open_results([drawn_misses])
-  tab.store(:local, "study", fixtures.study_text([pushed_misses]))
+  tab.store(:unsent, "study", fixtures.study_text([pushed_misses]))
   expect color_in(tab, "#curve", 25.0 / 90.0, -5.48 / 8.0) == honey
 }

@@ -23,7 +23,7 @@ test "a practice feather shows its ghost and the size of the miss, and isn't sav
   wait(200ms)
   ghost = color_on_knot(tab, tilt + 40, 110.0)
   expect is_blue(color_on_knot(tab, tilt, 110.0)) and ghost.r > 240 and ghost.b > 180
-  expect tab.stored(:local, "study") is none
+  expect tab.stored(:unsent, "study") is none
   tab.click("Begin")
   expect heading(tab) == "Feather 1 of 37"
 }

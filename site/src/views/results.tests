@@ -95,7 +95,7 @@ test "the example says that it's made up, and leaves nothing behind" {
   tab.click("See an example")
   expect tab.has_text(css(".eyebrow"), "made-up player") and tab.count(css(".brooch input")) == 37
   tab.click("Try it yourself")
-  expect tab.is_visible("Begin") and tab.stored(:local, "study") is none
+  expect tab.is_visible("Begin") and tab.stored(:unsent, "study") is none
 }
 
 test "the results so far leave out a round that's paused, which can then go on" {
