@@ -240,3 +240,14 @@ test "starting over melts that one too" {
   tab.reload()
   expect tab.is_visible("Begin") and tab.stored(:local, "study") == `{"finished":[]}`
 }
+
+test "a player whose answer couldn't be saved isn't told that it's kept" {
+  tab = after_two_answers()
+  tab.set_storage_full(true)
+  answer(tab, 40)
+  tab.click("Dismiss")
+  answer(tab, 50)
+  tab.click("Pause")
+  expect saved_round(tab).needles == [20, 300]
+  expect not tab.screen().contains("already kept") and tab.screen().contains("couldn’t be saved")
+}
