@@ -251,3 +251,35 @@ test "a player whose answer couldn't be saved isn't told that it's kept" {
   expect saved_round(tab).needles == [20, 300]
   expect not tab.screen().contains("already kept") and tab.screen().contains("couldn’t be saved")
 }
+
+type Trouble = no_trouble | full | full_for_a_while | overtaken | melted_elsewhere
+
+test "whenever play stops, the page warns exactly if a reload would lose answers" {
+  set_time_limit(120s)
+  (trouble, ends_round) = (each(Trouble.all), each(false, true))
+  begun = fixtures.round_text(fixtures.drawn_misses[..if ends_round { 35 } else { 2 }])
+  tab = fixtures.open_saved(`{"current":` + begun + `}`)
+  tab.click("Continue")
+  answer(tab, 0)
+  tab.set_storage_full(trouble != :no_trouble)
+  answer(tab, 40)
+  if trouble != :no_trouble { tab.click("Dismiss") }
+  tab.set_storage_full(trouble == :full)
+  theirs = match trouble {
+    :overtaken => some(fixtures.study_text([fixtures.pushed_misses]))
+    :melted_elsewhere => some("\{}")
+    else => none
+  }
+
+  if theirs is not none { tab.store(:unsent, "study", theirs) }
+  answer(tab, 50)
+  if not ends_round { tab.click("Pause") }
+  if theirs is not none { expect tab.stored(:unsent, "study") == theirs }
+
+  is_warned = tab.screen().contains("couldn’t be saved")
+  progress = test_tabs.css(".prompt, #summary")
+  before = tab.texts(progress)
+  tab.reload()
+  expect is_warned == (tab.texts(progress) != before)
+  expect is_warned == (trouble is :full | :overtaken | :melted_elsewhere)
+}
