@@ -20,7 +20,7 @@ It's written in Stet, whose pages are experimental. It has been tried only in Ch
 3. **An effect has to beat the shuffles.** What's left of the answers is dealt out to the same steps in 999 shuffled orders. An effect is claimed only if at most 19 of those lean as hard in either direction, or 14 after a second or third round. That shares a 5% allowance for flukes among the three looks.
 4. **A break doesn't break the chain.** After a pause, a reload or a hidden tab, the last feather falls again without being recorded, so the next one still follows it. A feather that was interrupted is therefore seen twice.
 5. **Each feather is seen, and then hidden.** It's covered 1.7 seconds into its turn, and the needle comes 0.9 seconds later, at a random tilt. A drag ends when its feather is sealed, so it can't carry one answer into the next. A stalled frame counts as 0.2 seconds at most.
-6. **Answers are kept.** Only "Start over" erases them, and they outlast a browser that crashes. A tab follows what other tabs have saved, and never writes over it. But if two tabs save within a few milliseconds, one answer may be lost, and a saved study that can't be read counts as empty.
+6. **Answers are kept.** Only "Start over" erases them, and they outlast a browser that crashes. A tab follows what other tabs have saved, and never writes over it. If a save fails, play goes on, the next answer tries again, and the pause and the results warn until one succeeds. But if two tabs save within a few milliseconds, one answer may be lost, and a saved study that can't be read counts as empty.
 
 ## What's proved
 

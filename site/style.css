@@ -69,6 +69,7 @@ main { --knot-y: 43dvh; --knot-radius: min(37vw, 21dvh); }
 .caption .row { justify-content: center; }
 .prompt { color: var(--cream); font: clamp(1.2rem, 3.3vmin, 1.6rem) / 1.2 var(--font-heading); }
 .keys { font-size: 0.85rem; }
+.warning { color: var(--honey); }
 
 .caption button, .row > button { min-height: 2.75rem; padding-inline: 1.1rem; border-radius: 2rem; }
 main button.primary { min-width: 7rem; background: var(--honey); color: #2a1503; font-weight: 600; }

@@ -19,6 +19,7 @@ pub var game = saved_game()
 pub var detour: Detour? = none
 
 pub live trial: Trial? = if @game.scene is :playing(playing) { playing } else { none }
+pub live is_unsaved = @saved.has_failed
 pub live answered = @game.study.current?.needles.size else 0
 
 task keep_time {

@@ -107,7 +107,7 @@ test "any break keeps the answers, and the last feather falls again before the n
     }
   }
 
-  expect tab.is_visible("2 of 37 feathers sealed")
+  expect tab.is_visible("2 of 37 feathers sealed") and tab.screen().contains("already kept")
   tab.set_frame_rate(10)
   tab.click("Continue")
   expect heading(tab) == "The last feather again, to warm up"

@@ -43,9 +43,11 @@ pub view Paused() {
     <p class="prompt">"{play.answered} of {feathers_in_round} feathers sealed"</p>
     if play.answered > 0 {
       <p>
-        "The last one will fall again first, to warm you up. Your answer to it is already kept."
+        "The last one will fall again first, to warm you up."
+        if not play.is_unsaved { " Your answer to it is already kept." }
       </p>
     }
+    <UnsavedWarning/>
     <div class="row">
       <button class="primary" autofocus on.click={play.begin()}>"Continue"</button>
       if not play.game.study.finished.is_empty() {
@@ -54,6 +56,13 @@ pub view Paused() {
       <StartOver/>
     </div>
   </div>
+}
+
+// The notice of a failed save comes only once, but this stays until a save succeeds.
+pub view UnsavedWarning() {
+  if play.is_unsaved {
+    <p class="warning">"Your latest answers couldn’t be saved, so closing this tab will lose them."</p>
+  }
 }
 
 action ask_to_start_over() {

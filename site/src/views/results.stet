@@ -9,7 +9,7 @@ import ../rules/study { Study }
 import ../wording
 import ./charts { Chart }
 import ./gallery { Gallery }
-import ./interludes { StartOver }
+import ./interludes { StartOver, UnsavedWarning }
 import ./ledger { Ledger }
 import ./method { Method }
 
@@ -76,6 +76,7 @@ view Rounds(rounds: List<Round>) {
 }
 
 view NextSteps(study: Study, found: Findings) {
+  <UnsavedWarning/>
   <div class="row">
     if study.can_begin_round() {
       <button class="primary" on.click={play.begin()}>
