@@ -26,6 +26,18 @@ test "the results of three rounds fit a phone" {
   expect not tab.overflows_horizontally(css("[role=tablist]"))
 }
 
+test "the table's names and headings can be read in full at any width" {
+  set_time_limit(120s)
+  tab = open_saved(study_text([drawn_misses]))
+  tab.resize(each(360, 700, 1280), 640)
+  tab.click(css("summary"))
+  tab.click("Feather")
+  tab.click("Feather")
+  expect tab.is_visible("Round 1, feather 37")
+  expect not tab.overflows_horizontally(css("td, td *, th, th *"))
+  expect not tab.overflows_horizontally(css("html"))
+}
+
 test "pressing things at random breaks nothing" {
   set_time_limit(180s)
   tab = open_saved(each("\{}", study_text([drawn_misses])))
