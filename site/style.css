@@ -170,3 +170,5 @@ main:has(.results) {
 .method p { font-size: 0.92rem; }
 
 .ledger { --background: var(--night); margin-top: 2.5rem; }
+/* Any narrower, and the names and headings would be cut short, so it scrolls sideways instead. */
+.ledger table { min-width: 62rem; }
