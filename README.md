@@ -41,11 +41,11 @@ The proofs are about calls that return, and those about the whole page assume th
 - A recorded feather is always the next in its sequence. A measured one falls only when the feather that was planned before it has just been sealed, and going on after a break begins with the last one that was answered. That a hidden tab or a reload counts as a break is only tested.
 - Each turn starts from its beginning, and no frame, however long, skips any of falling, lying, flooding or being hidden. That the page draws every frame, and counts real time, is only tested.
 - Aiming and sealing do nothing until 2.6 seconds into a turn. Sealing then adds just that needle to the answers, or nothing for a practice or a repeated feather. The next needle starts at a fresh random tilt.
-- During a turn, the stage draws the feather only at its true tilt and only in the first 1.7 seconds, and the needle only from 2.6 seconds. What those drawings look like is only tested.
+- During a turn, the stage draws the feather only at its true tilt and only in the first 1.7 seconds, and the needle only from 2.6 seconds. It draws no feather during a pause in a round. That it draws them at all, and what those drawings look like, are only tested.
 
 **Keeping answers**
 - Beginning, continuing, practicing, pausing, aiming, sealing and the passing of time all keep every earlier answer with its own feather, and only sealing adds one.
-- "Start over" runs only after the player has confirmed it. The only other write to storage is a save, which first looks for other tabs' saves, and goes through an update that can't lose an answer. That the update's result is what gets written, and that each answer is saved, are only tested.
+- "Start over" runs only after the player has confirmed it. The only other write to storage is a save, which first looks for other tabs' saves, and goes through an update that takes the new study exactly when it has every saved answer, each with its own feather. That the update's result is what gets written, and that each answer is saved, are only tested.
 - The page's code makes no use of the network.
 
 ## What's only tested

@@ -36,6 +36,9 @@ pub fn Stage.draw(self, pen: Pen, game: Game, seconds: F64) {
     if game.scene is :playing(trial) { degrees == trial.feather and trial.elapsed_ms < 1700 }
   }
 
+  // Nor does a pause give one away.
+  claim if game.scene == :resting and game.study.current is not none { feather.draw never called }
+
   claim before needle.draw(_, tilt) {
     game.scene is :playing(trial) and tilt == trial.needle and trial.elapsed_ms >= 2600
   }

@@ -45,9 +45,18 @@ pub spec fn Study.all_needles(self) -> [Tilt] {
   @finished.flat_map(round => round.needles) + (@current?.needles else [])
 }
 
+spec fn Study.all_rounds(self) -> [Round] {
+  if @current is some(round) { @finished + [round] } else { @finished }
+}
+
 // Whether all of the earlier study's answers are still here, each with its own feather.
 pub fn Study.keeps(self, earlier: Study) -> Bool {
   claim if result { @all_needles().starts_with(earlier.all_needles()) }
+  claim result == every i, round in earlier.all_rounds() {
+    i < @all_rounds().size
+      and @all_rounds()[i].sequence == round.sequence
+      and @all_rounds()[i].needles.starts_with(round.needles)
+  }
 
   if not @finished.starts_with(earlier.finished) { return false }
   begun = earlier.current else return true

@@ -61,7 +61,9 @@ pub view Paused() {
 // The notice of a failed save comes only once, but this stays until a save succeeds.
 pub view UnsavedWarning() {
   if play.is_unsaved {
-    <p class="warning">"Your latest answers couldn’t be saved, so closing this tab will lose them."</p>
+    <p class="warning">
+      "Your latest answers couldn’t be saved, so closing this tab will lose them."
+    </p>
   }
 }
 
