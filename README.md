@@ -13,6 +13,15 @@ One round often can't tell a pull of a few degrees from luck, and the page then 
 
 It's written in Stet, whose pages are experimental. It has been tried only in Chromium, and only by simulated players.
 
+## Open questions
+
+The spec is silent on these.
+
+- **Should a long wait count as a break?** It doesn't. If a player leaves the needle for ten minutes and then seals, the next feather is measured against one that they saw ten minutes ago, which can only weaken a pull. The page could instead pause by itself after half a minute or so.
+- **Should an interrupted feather be measured?** It is, when it falls again, so a player can pause to get a second look. The page could instead move its step to the end of the round, but the sequence would then change as it's played.
+- **Whose answers should win after a failed save?** If another tab saves while this one has unsaved answers, this one keeps its own, stops following, and saves nothing more until it's reloaded or starts over. It warns of that. It could instead follow the other tab, and drop the unsaved answers.
+- **Should a player be told that a saved study can't be read?** They aren't, and get the first screen. The text is set aside under "study.unread" at the next save, but the page can't recover any of it.
+
 ## The rules
 
 1. **The steps are balanced.** A round steps by 10°, 20°, 30°, 45°, 60° and 75°, three times in each direction, in a random order from a random start. Only whole rounds are measured, without their first feather, which has none before it.
@@ -20,7 +29,7 @@ It's written in Stet, whose pages are experimental. It has been tried only in Ch
 3. **An effect has to beat the shuffles.** What's left of the answers is dealt out to the same steps in 999 shuffled orders. An effect is claimed only if at most 19 of those lean as hard in either direction, or 14 after a second or third round. That shares a 5% allowance for flukes among the three looks.
 4. **A break doesn't break the chain.** After a pause, a reload or a hidden tab, the last feather falls again without being recorded, so the next one still follows it. A feather that was interrupted is therefore seen twice.
 5. **Each feather is seen, and then hidden.** It's covered 1.7 seconds into its turn, and the needle comes 0.9 seconds later, at a random tilt. A drag ends when its feather is sealed, so it can't carry one answer into the next. A stalled frame counts as 0.2 seconds at most.
-6. **Answers are kept.** Only "Start over" erases them, and they outlast a browser that crashes. A tab follows what other tabs have saved, and never writes over it. If a save fails, play goes on, the next answer tries again, and the pause and the results warn until one succeeds. But if two tabs save within a few milliseconds, one answer may be lost, and a saved study that can't be read counts as empty.
+6. **Answers are kept.** Only "Start over" erases them, and they outlast a browser that crashes. A tab follows what other tabs have saved, and never writes over it. If a save fails, play goes on, the next answer tries again, and the pause and the results warn until one succeeds. If two tabs answer the same feather at once, only one of those answers is kept. The last two open questions are exceptions to this rule.
 
 ## What's proved
 
@@ -38,9 +47,9 @@ The proofs are about calls that return, and those about the whole page assume th
 - An effect is claimed exactly when the real score isn't zero and no more shuffles match it than rule 3 allows, and never in the direction opposite to that score.
 
 **Playing**
-- A recorded feather is always the next in its sequence. A measured one falls only when the feather that was planned before it has just been sealed, and going on after a break begins with the last one that was answered. That a hidden tab or a reload counts as a break is only tested.
+- A recorded feather is always the next in its sequence. A measured one falls only when the feather that was planned before it has just been sealed, and going on after a break begins with the last one that was answered. That a hidden tab or a reload counts as a break is only tested, and a long wait doesn't count as one.
 - Each turn starts from its beginning, and no frame, however long, skips any of falling, lying, flooding or being hidden. That the page draws every frame, and counts real time, is only tested.
-- Aiming and sealing do nothing until 2.6 seconds into a turn. Sealing then adds just that needle to the answers, or nothing for a practice or a repeated feather. The next needle starts at a fresh random tilt.
+- Aiming and sealing do nothing until 2.6 seconds into a turn. Sealing then adds just that needle to the answers, or nothing for a practice or a repeated feather. The next needle starts at a fresh random tilt. That an earlier drag can't move it from there is only tested.
 - During a turn, the stage draws the feather only at its true tilt and only in the first 1.7 seconds, and the needle only from 2.6 seconds. It draws no feather during a pause in a round. That it draws them at all, and what those drawings look like, are only tested.
 
 **Keeping answers**

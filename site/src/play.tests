@@ -158,6 +158,31 @@ test "the game can be played when what's saved is damaged and nothing more can b
   expect heading(tab) == "Feather 2 of 37"
 }
 
+test "a saved study that can't be read is set aside, and not written over" {
+  damaged = fixtures.study_text([fixtures.drawn_misses]).replace("[70,", "[71,")
+  tab = fixtures.open_saved(damaged)
+  tab.click("Begin")
+  expect heading(tab) == "Feather 1 of 37" and tab.stored(:unsent, "study.unread") == damaged
+}
+
+test "two tabs that seal the same feather leave one answer to it" {
+  set_time_limit(120s)
+  first = after_two_answers()
+  second = open_page()
+  second.click("Continue")
+  answer(second, 0)
+  wait_for_needle(second)
+  sealed = needle_of(first)
+  first.press("space")
+  second.press("space")
+  expect saved_round(second).needles.size == 3
+  expect tilt.turn_between(0, saved_round(second).needles[2]) == sealed
+  expect heading(first) == "Feather 4 of 37"
+
+  // The second tab had paused by then, so its key pressed Continue.
+  expect heading(second) == "The last feather again, to warm up"
+}
+
 test "a tab that slept through another's round doesn't overwrite it" {
   tab = open_page()
   tab.store(:unsent, "study", fixtures.study_text([fixtures.drawn_misses]), is_heard: false)
