@@ -258,7 +258,17 @@ test "a study that was saved in `:local` by an older page goes on" {
   expect tab.is_visible("3 of 37 feathers sealed") and saved_round(tab).needles == [66, 172, 50]
 }
 
-test "starting over melts that one too" {
+test "until its own first save, the page follows an older one that's still being played" {
+  tab = open_old_save()
+  further = `{"current":` + fixtures.round_text(fixtures.drawn_misses[..3]) + `}`
+  tab.store(:local, "study", further, is_heard: each(true, false))
+  tab.click("Continue")
+  answer(tab, 0)
+  answer(tab, 50)
+  expect saved_round(tab).needles == [66, 172, 15, 50]
+}
+
+test "starting over melts an older page's study too" {
   tab = open_old_save()
   tab.click("Start over")
   tab.click("Melt it")
