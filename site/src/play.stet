@@ -18,6 +18,9 @@ pub type Detour = example | earlier_rounds
 pub var game = saved_game()
 pub var detour: Detour? = none
 
+// A save that didn't follow on from what's saved would be refused without a word.
+tested claim @game.study == @saved.value
+
 pub live trial: Trial? = if @game.scene is :playing(playing) { playing } else { none }
 pub live is_unsaved = @saved.has_failed
 pub live answered = @game.study.current?.needles.size else 0
