@@ -65,6 +65,8 @@ Besides what's named above:
 - How often luck fools the page. For each of ten kinds of habit, eight of which the fit doesn't match, at most 5% of 2,000 made-up players with no pull may be told of one in three rounds. The same goes for 5,000 players whose misses follow a wave around the circle of tilts, for each number of crests from one to eight.
 - That the page shows the findings of the player's own study, all else that's drawn and said, and the pointer and keys. Page tests play a whole round, and read back the words and the pixels of the feathers, ghosts and charts. They also try stalled frames, full or damaged storage, and tabs that miss each other's saves. A script kills a real Chromium in the middle of a round.
 
+After every event in those tests, the game's study has to be the one that's being saved.
+
 What's read from storage is checked against the rules for sequences and rounds as the page runs.
 
 ## The code

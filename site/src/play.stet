@@ -9,7 +9,7 @@ import ./rules/trial { Trial }
 
 // Only the area `:unsent` outlasts a browser that's killed. The page used to save in `:local`, so a
 // study that's there stands in until the next save.
-live saved_long_ago = storage.slot("study", Study())
+live saved_long_ago = storage.slot("study", Study(), on.outside_change: load())
 live saved = storage.slot("study", @saved_long_ago.value, area: :unsent, on.outside_change: load())
 
 // Results that the player has asked to see in place of the woods.
@@ -52,7 +52,10 @@ fn load() {
 }
 
 // A tab that was asleep may have missed another tab's saves, so it looks before it adds to them.
-fn catch_up() { @saved.read_again() }
+fn catch_up() {
+  @saved_long_ago.read_again()
+  @saved.read_again()
+}
 
 fn save() {
   study = @game.study
