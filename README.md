@@ -2,9 +2,11 @@
 
 A feather lands on a branch, and cloudy resin hides it. You turn a needle to the tilt that you remember, and the next one falls. After 37 feathers the amber clears, showing each true feather beside its remembered ghost, and whether your answers leaned toward the feather before or away from it.
 
-Drag the needle or use the arrow keys, with Shift for single degrees. Space or Enter seals an answer, and Escape pauses. You can try a practice feather first, or look at a made-up player's results. Answers are saved in the browser, and never leave it.
+Drag the needle or use the arrow keys, with Shift for single degrees. Space or Enter seals an answer, and Escape pauses. You can try a practice feather first, or look at a made-up player's results. Answers are saved in the browser, and leave it only in a file that you ask for.
 
 One round often can't tell a pull of a few degrees from luck, and the page then says so. You can play up to three, which are measured together.
+
+A class or some friends can do much better by pooling their answers. Each chooses "Save my answers" on their results, and one of them adds the files under "Measure a group". **Gather everyone before you clear the group's amber, since each further look is another chance of a fluke.**
 
     stet run --watch    # serves the page, and needs Node 22.15 or later
     stet prove          # proves the claims
@@ -13,23 +15,26 @@ One round often can't tell a pull of a few degrees from luck, and the page then 
 
 It's written in Stet, whose pages are experimental. It has been tried only in Chromium, and only by simulated players.
 
-## Open questions
-
-The spec is silent on these.
-
-- **Should a long wait count as a break?** It doesn't. If a player leaves the needle for ten minutes and then seals, the next feather is measured against one that they saw ten minutes ago, which can only weaken a pull. The page could instead pause by itself after half a minute or so.
-- **Should an interrupted feather be measured?** It is, when it falls again, so a player can pause to get a second look. The page could instead move its step to the end of the round, but the sequence would then change as it's played.
-- **Whose answers should win after a failed save?** If another tab saves while this one has unsaved answers, this one keeps its own, stops following, and saves nothing more until it's reloaded or starts over. It warns of that. It could instead follow the other tab, and drop the unsaved answers.
-- **Should a player be told that a saved study can't be read?** They aren't, and get the first screen. The text is set aside under "study.unread" at the next save, but the page can't recover any of it.
-
 ## The rules
 
 1. **The steps are balanced.** A round steps by 10°, 20°, 30°, 45°, 60° and 75°, three times in each direction, in a random order from a random start. Only whole rounds are measured, without their first feather, which has none before it.
 2. **Habit is removed first.** A least-squares fit takes out a liking for upright or level, a liking for or against the diagonals, a liking for the tip to point up or down, and a constant lean. The pull is the height of a curve that's fitted to what's left. That curve's shape is fixed, and peaks at a gap of 25°. A miss of over 30° counts as 30°, since dropping it would unbalance the steps.
 3. **An effect has to beat the shuffles.** What's left of the answers is dealt out to the same steps in 999 shuffled orders. An effect is claimed only if at most 19 of those lean as hard in either direction, or 14 after a second or third round. That shares a 5% allowance for flukes among the three looks.
-4. **A break doesn't break the chain.** After a pause, a reload or a hidden tab, the last feather falls again without being recorded, so the next one still follows it. A feather that was interrupted is therefore seen twice.
+4. **A break doesn't break the chain.** After a pause, a reload or a hidden tab, the last feather falls again without being recorded, so the next one still follows it. A feather that was interrupted is therefore seen twice, and is measured all the same. A long wait isn't a break, however long it is.
 5. **Each feather is seen, and then hidden.** It's covered 1.7 seconds into its turn, and the needle comes 0.9 seconds later, at a random tilt. A drag ends when its feather is sealed, so it can't carry one answer into the next. A stalled frame counts as 0.2 seconds at most.
-6. **Answers are kept.** Only "Start over" erases them, and they outlast a browser that crashes. A tab follows what other tabs have saved, and never writes over it. If a save fails, play goes on, the next answer tries again, and the pause and the results warn until one succeeds. If two tabs answer the same feather at once, only one of those answers is kept. The last two open questions are exceptions to this rule.
+6. **Answers are kept.** Only "Start over" erases them, and they outlast a browser that crashes. A tab follows what other tabs have saved, and never writes over it. If a save fails, play goes on, the next answer tries again, and the pause and the results warn until one succeeds. If two tabs answer the same feather at once, only one of those answers is kept. There are two exceptions:
+   - If another tab saves while this one has unsaved answers, this one keeps its own, stops following, and saves nothing more until it's reloaded or starts over. It warns of that.
+   - A player whose saved study can't be read isn't told, and gets the first screen. The text is set aside under "study.unread" at the next save.
+
+### Groups
+
+7. **Answers leave only in a file that the player asks for.** It has every finished round, and a name of 1 to 30 characters once trimmed. A character is a Unicode code point. The example can't be saved.
+8. **Only whole, balanced rounds count.** A file is refused, by name and with its reason, if it can't be read, breaks the rule for names or rule 1, has no rounds or more than three, repeats a round, or would add a 101st player. Those chosen with it still go in. One's own rounds are judged as a file is. Names may repeat.
+9. **No round counts twice.** Rounds with the same feathers in the same order are the same round. A file that has all of a listed player's rounds and answers, followed by new rounds, replaces that player, name included. An equal or earlier copy changes nothing, and is said to be already in. Any other overlap is refused.
+10. **The group is kept as the study is,** under rule 6, but apart from it. Nothing done with a group changes anyone's answers, and "Start over" leaves the group alone. "Empty the group" asks first. A reload goes back to one's own study, with the group still there to open.
+11. **A group's results show only when they're asked for,** and need two players. A change to the group hides them again, even one from another tab, and so does leaving it.
+12. **Each player is measured apart, and the scores are added.** Each one's habit is removed as in rule 2. The group's pull weighs every measured answer alike. The same players give the same figures, whatever their names or the order of adding, and a full group takes three seconds at most.
+13. **A group's effect has to beat shuffles that keep each answer with its player.** Each of 999 shuffles reorders every player's leans among that player's own steps. An effect is claimed only if the score isn't zero and at most 19 lean as hard, in either direction. At one look, at most 5% of groups with no pull are told of one, however their habits differ.
 
 ## What's proved
 
