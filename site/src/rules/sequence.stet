@@ -35,6 +35,17 @@ pub fn Sequence.new(edit rng: Rng) -> Sequence {
   Sequence { tilts: walk(rng.below(360), steps) }
 }
 
+// The sequence of these feathers, if they take the planned steps.
+pub fn from_tilts(tilts: [Tilt]) -> Sequence? {
+  claim if result is some(sequence) { sequence.tilts == tilts }
+
+  steps = steps_of(tilts)
+  is_balanced = tilts.size == feathers_in_round
+    and planned_steps.all(step => steps.count(taken => taken == step) == uses_of_each_step)
+    and steps.all(step => planned_steps.has(step))
+  if is_balanced { Sequence { tilts } } else { none }
+}
+
 fn walk(start: Tilt, steps: [Turn]) -> List<Tilt> {
   claim result.size == steps.size + 1 and steps_of(result) == steps
 
