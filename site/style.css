@@ -144,6 +144,8 @@ main:has(.results) {
 }
 @keyframes clear { from { filter: blur(14px); opacity: 0.4; } }
 
+.naming { width: min(26rem, 100%); }
+
 /* The charts */
 
 .chart { min-width: 0; }

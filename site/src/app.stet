@@ -5,6 +5,7 @@ import ./rules/game { Game }
 import ./rules/robot
 import ./rules/study { Study }
 import ./views/interludes { Paused, Review, Welcome }
+import ./views/naming
 import ./views/playing { Playing }
 import ./views/results { Results }
 import ./views/woods { Woods }
@@ -25,8 +26,9 @@ claim before Game.play(_, sequence, _) { play.fresh_sequence returned sequence }
 // A measured feather's needle starts anywhere at all, so that it hints at no answer.
 claim before Game.seal(_, needle) { Random.below(360) returned needle }
 
-// The answers never leave the browser.
+// The answers leave the browser only in the file that "Save my answers" downloads.
 claim never uses network
+claim never uses Files.download except [naming.download_answers]
 
 live study = play.game.study
 live is_between_rounds = @study.current is none and not @study.finished.is_empty()

@@ -3,8 +3,11 @@ import ./rules/answer { Answer }
 import ./rules/chance { Verdict, shuffle_count }
 import ./rules/findings { Findings, strongest_gap }
 import ./rules/habit { Habit }
+import ./rules/player { longest_name }
 import ./rules/round { Round }
 import ./rules/tilt { Tilt, turn_between }
+
+pub const name_rule = "A name has to be 1 to {longest_name} characters long."
 
 pub fn tilt_name(tilt: Tilt) -> Text {
   match turn_between(0, tilt) {

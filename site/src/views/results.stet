@@ -12,6 +12,7 @@ import ./gallery { Gallery }
 import ./interludes { StartOver, UnsavedWarning }
 import ./ledger { Ledger }
 import ./method { Method }
+import ./naming { SaveAnswers }
 
 pub view Results(study: Study, is_example: Bool = false) {
   live findings = study.findings()
@@ -92,4 +93,5 @@ view NextSteps(study: Study, found: Findings) {
       "A real pull is often just a few degrees, and can take more than one round to show."
     </small>
   }
+  <div class="row"><SaveAnswers/></div>
 }

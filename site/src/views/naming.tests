@@ -1,0 +1,50 @@
+import test_tabs { BrowserTab, role }
+import ../fixtures { drawn_misses, open_saved, round_text }
+import ../player as person { open_page, saved_study }
+
+with test_tabs
+
+fn paused_in_second_round() -> BrowserTab {
+  (whole, begun) = (round_text(drawn_misses), round_text(drawn_misses[..10]))
+  tab = open_saved(`{"finished":[` + whole + `],"current":` + begun + `}`)
+  tab.click("Results so far")
+  tab.click("Save my answers")
+  tab
+}
+
+test "the file has the trimmed name and the finished rounds, and the study is left as it was" {
+  tab = paused_in_second_round()
+  before = saved_study(tab)
+  tab.type("Your name", "  Ann ")
+  expect tab.downloads().is_empty()
+  tab.click("Download")
+  [file] = tab.downloads() else panic("one file is downloaded")
+  saved = player.read_file(file.text())
+  expect file.name == "Feathers in Amber - Ann.json" and file.text().contains(`"name":"Ann"`)
+  expect saved.rounds == before.finished and tab.count(role(:dialog)) == 0
+  tab.reload()
+  expect saved_study(tab) == before and tab.is_visible("10 of 37 feathers sealed")
+}
+
+test "a name of only spaces, or of 31 characters, downloads nothing" {
+  tab = paused_in_second_round()
+  tab.type("Your name", each("   ", "x".repeat(31)))
+  tab.press("enter")
+  expect tab.downloads().is_empty() and tab.is_visible("A name has to be 1 to 30 characters long.")
+  tab.type("Your name", "x".repeat(30))
+  tab.press("enter")
+  expect tab.downloads().size == 1
+}
+
+test "nor does canceling" {
+  tab = paused_in_second_round()
+  tab.type("Your name", "Ann")
+  tab.click("Cancel")
+  expect tab.downloads().is_empty() and tab.count(role(:dialog)) == 0
+}
+
+test "the example can't be saved" {
+  tab = open_page()
+  tab.click("See an example")
+  expect tab.is_visible("Try it yourself") and not tab.is_visible("Save my answers")
+}
