@@ -61,6 +61,10 @@ pub fn Player.new(name: Name, rounds: [Round]) -> Player {
   Player { name, rounds }
 }
 
+// The first round's feathers, which stay the same as rounds are added, and which nobody else in a
+// group has.
+pub fn Player.id(self) -> [Tilt] { @rounds[0].sequence.tilts }
+
 pub fn file_text(name: Name, rounds: [Round]) -> Text {
   claim json.try_decode<Sheet>(result) == Sheet { name, rounds: rounds.map(written) }
 
