@@ -27,6 +27,9 @@ h1, h2 { font-family: var(--font-heading); font-weight: 400; letter-spacing: 0; 
   text-shadow: 0 2px 24px #000;
 }
 
+/* There's no room for a fourth button beneath the knot on a small phone. */
+.corner { position: fixed; inset: 0.75rem 1.25rem auto auto; min-height: 2.5rem; }
+
 /* These two match Stage.knot in paint/stage.stet. */
 main { --knot-y: 43dvh; --knot-radius: min(37vw, 21dvh); }
 
@@ -80,6 +83,8 @@ main button.primary { min-width: 7rem; background: var(--honey); color: #2a1503;
 
 @media (max-width: 30rem) {
   .caption { inset-inline: 0.5rem; gap: 0.5rem; padding-top: 0; font-size: 0.875rem; }
+  .title { top: max(5%, 2.75rem); }
+  .corner { inset: 0.25rem 0.25rem auto auto; }
   .caption button { padding-inline: 0.7rem; font-size: inherit; }
   .caption button.primary { min-width: 5.5rem; }
   .bar { padding-inline: 0.75rem; }
@@ -144,7 +149,7 @@ main:has(.results) {
 }
 @keyframes clear { from { filter: blur(14px); opacity: 0.4; } }
 
-.naming { width: min(26rem, 100%); }
+.naming { width: min(26rem, 100%); text-align: start; text-wrap: wrap; }
 
 /* The charts */
 
@@ -174,3 +179,21 @@ main:has(.results) {
 .ledger { --background: var(--night); margin-top: 2.5rem; }
 /* Any narrower, and the names and headings would be cut short, so it scrolls sideways instead. */
 .ledger table { min-width: 62rem; }
+
+/* A group */
+
+.halves { display: grid; grid-template-columns: minmax(0, 40rem); justify-content: center; gap: 1.75rem 3rem; }
+.halves > * { display: grid; grid-template-columns: minmax(0, 1fr); gap: 0.9rem; align-content: start; outline: none; }
+
+@media (min-width: 60rem) {
+  .halves { grid-template-columns: repeat(2, minmax(0, 1fr)); }
+  #listed { padding-top: 3.6rem; }
+}
+
+.group { min-height: 100dvh; overflow-wrap: anywhere; }
+.group h2 { font-size: 1.5rem; }
+.group .drop-zone { padding: 1.25rem 1rem; }
+.group .drop-zone .row { justify-content: center; }
+.group :is(th, td):first-child { padding-left: 0.75rem; }
+.back { justify-self: start; margin-left: -0.6rem; }
+.reports { display: grid; gap: 0.4rem; color: var(--cream); }

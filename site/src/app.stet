@@ -1,21 +1,38 @@
 import json
 import widgets/dialog
+import ./gathering
 import ./play
 import ./rules/game { Game }
+import ./rules/group { Group }
 import ./rules/robot
 import ./rules/study { Study }
 import ./views/interludes { Paused, Review, Welcome }
 import ./views/naming
 import ./views/playing { Playing }
 import ./views/results { Results }
+import ./views/roster { Roster }
 import ./views/woods { Woods }
 
 // Nobody loses their answers without being asked. Any other write is a save, which goes by way of
 // `Study.update`, and a game is only ever made from what's saved.
 claim before play.start_over() { dialog.confirm returned true }
-claim never uses Storage.set except [play.save, play.start_over]
-claim before Storage.set(_, _, _) { Study.update called or dialog.confirm returned true }
+
+claim never uses Storage.set except [
+  play.save,
+  play.start_over,
+  gathering.offer,
+  gathering.remove,
+  gathering.empty,
+]
+
+claim before Storage.set(_, _, _) {
+  Study.update called or Group.add called or Group.remove called or dialog.confirm returned true
+}
+
 claim never uses Game.new except [play.saved_game]
+
+// Nor is a group emptied without asking.
+claim before gathering.empty() { dialog.confirm returned true }
 
 // A tab looks for other tabs' answers each time before it saves its own.
 claim before play.save() { play.catch_up called }
@@ -35,7 +52,9 @@ live is_between_rounds = @study.current is none and not @study.finished.is_empty
 
 view Page() {
   <main class="dark" on.keydown={playing.press_key(event)}>
-    if play.detour == :example {
+    if gathering.is_open {
+      <Roster/>
+    } else if play.detour == :example {
       <Results study={robot.example()} is_example={true}/>
     } else if @is_between_rounds or play.detour == :earlier_rounds {
       // The key repaints the canvases if another tab changes the study.

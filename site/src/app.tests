@@ -1,5 +1,5 @@
 import test_tabs { css, open_tab }
-import ./fixtures { drawn_misses, open_saved, study_text }
+import ./fixtures { drawn_misses, open_saved, round_text, study_text }
 
 with test_tabs
 
@@ -14,7 +14,18 @@ test "the first screen's buttons fit small windows" {
   (width, height) = each((375, 640), (375, 553), (760, 360), (1366, 620))
   tab = open_tab("/")
   tab.resize(width, height)
-  for box in tab.bounding_boxes(css(".caption button")) {
+  for box in tab.bounding_boxes(css("button")) {
+    expect box.y + box.height <= F64(height) and box.x + box.width <= F64(width)
+  }
+}
+
+test "so do the pause's, in a second round" {
+  (width, height) = each((375, 640), (375, 553), (760, 360), (1366, 620))
+  (whole, begun) = (round_text(drawn_misses), round_text(drawn_misses[..5]))
+  tab = open_saved(`{"finished":[` + whole + `],"current":` + begun + `}`)
+  tab.resize(width, height)
+  expect tab.count(css("button")) == 4
+  for box in tab.bounding_boxes(css("button")) {
     expect box.y + box.height <= F64(height) and box.x + box.width <= F64(width)
   }
 }

@@ -1,6 +1,9 @@
 // Finished studies for page tests to open.
 import json
-import test_tabs { BrowserTab, open_tab, wait }
+import test_tabs { BrowserTab, css, open_tab, wait }
+import ./rules/chance { RoundCount }
+import ./rules/robot { Robot }
+import ./rules/round { Round }
 
 // These take each planned step three times.
 pub const tilts: List<Int> = [
@@ -51,5 +54,32 @@ pub fn study_text(rounds: [List<Int>]) -> Text {
 pub fn open_results(rounds: [List<Int>]) -> BrowserTab {
   tab = open_saved(study_text(rounds))
   wait(3600ms)
+  tab
+}
+
+// A made-up player's rounds. Players with different seeds share none.
+pub fn rounds_of(robot: Robot, count: RoundCount, seed: Int) -> List<Round> {
+  robot.study(count, seed).finished
+}
+
+// A file as "Save my answers" writes it, spelled out so that the format can't change unnoticed.
+pub fn file_of(name: Str, rounds: [Round]) -> Text {
+  parts = rounds.map(round => {
+    json.fill(`{"feathers":?,"needles":?}`, round.sequence.tilts, round.needles)
+  })
+
+  `{"name":` + json.quote(name) + `,"rounds":[` + parts.join(",") + `]}`
+}
+
+// Drops the files on the group all at once. Each has a name and a text.
+pub fn drop(tab: BrowserTab, files: [(Text, Text)]) {
+  for (name, text) in files { tab.add_file(name, "application/json", text.bytes) }
+  tab.drop_files(css(".drop-zone"), files.map(file => file.0[..]))
+}
+
+pub fn open_group(browser: Str = "tab") -> BrowserTab {
+  tab = open_tab("/", browser: browser)
+  tab.set_frame_rate(5)
+  tab.click("Measure a group")
   tab
 }

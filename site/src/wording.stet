@@ -1,10 +1,11 @@
 // How the page puts its numbers into words.
 import ./rules/answer { Answer }
-import ./rules/chance { Verdict, shuffle_count }
+import ./rules/chance { Verdict, most_rounds, shuffle_count }
 import ./rules/findings { Findings, strongest_gap }
 import ./rules/habit { Habit }
-import ./rules/player { longest_name }
+import ./rules/player { Flaw, longest_name }
 import ./rules/round { Round }
+import ./rules/sequence { feathers_in_round }
 import ./rules/tilt { Tilt, turn_between }
 
 pub const name_rule = "A name has to be 1 to {longest_name} characters long."
@@ -68,6 +69,23 @@ pub fn drop_story(round: Round, index: Int) -> Text {
 fn ghost_story(answer: Answer) -> Text {
   if answer.miss() == 0 { return "Its ghost is exact." }
   "Its ghost leans {answer.miss().abs()}° {direction(answer.miss() * answer.gap() > 0)} that one."
+}
+
+pub fn flaw_reason(flaw: Flaw) -> Text {
+  match flaw {
+    :unreadable => "It can’t be read as a player’s answers."
+    :bad_name => name_rule
+    :no_rounds => "It has no rounds."
+    :too_many_rounds => "It has more than {most_rounds} rounds."
+    :unbalanced(round) => "Round {round} doesn’t take the planned steps between its feathers."
+    :not_whole(round, answers) =>
+      "Round {round} has {answers.with_noun("answer", "answers")}, and a whole round has {feathers_in_round}."
+    :repeated_round => "It has the same round twice."
+  }
+}
+
+pub fn overlap_reason(listed: Str) -> Text {
+  "It shares a round with {listed}, but isn’t an earlier or a later copy of their answers."
 }
 
 expect tilt_name(180) == "upright" and tilt_name(90) == "level" and tilt_name(270) == "level"

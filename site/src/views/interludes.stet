@@ -4,6 +4,7 @@ import ../play
 import ../rules/sequence { feathers_in_round }
 import ../rules/tilt { turn_between }
 import ../rules/trial { Trial }
+import ./roster { MeasureGroup }
 
 pub view Welcome() {
   <h1 class="title">"Feathers in Amber"</h1>
@@ -19,6 +20,7 @@ pub view Welcome() {
       <button class="ghost" on.click={play.take_detour(:example)}>"See an example"</button>
     </div>
   </div>
+  <MeasureGroup class="ghost corner"/>
 }
 
 pub view Review(trial: Trial) {
@@ -56,6 +58,7 @@ pub view Paused() {
       <StartOver/>
     </div>
   </div>
+  <MeasureGroup class="ghost corner"/>
 }
 
 // The notice of a failed save comes only once, but this stays until a save succeeds.

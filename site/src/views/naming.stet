@@ -1,6 +1,7 @@
 // The two things that a player can do with their own rounds under a name.
 import browser
 import widgets/dialog
+import ../gathering
 import ../play
 import ../rules/player { Name }
 import ../wording
@@ -28,6 +29,25 @@ pub view SaveAnswers() {
 fn download_answers(name: Name) {
   text = player.file_text(name, play.game.study.finished)
   Files.download(File([text], "Feathers in Amber - {name}.json"))
+}
+
+pub view AddOwnRounds() {
+  var is_asking = false
+
+  <button on.click={@is_asking = true}>"Add my rounds"</button>
+  if @is_asking {
+    <NameDialog
+      title="Add your rounds"
+      accept="Add them"
+      on.named={
+        gathering.add_own_rounds(value)
+        @is_asking = false
+      }
+      on.close={@is_asking = false}
+    >
+      "The group gets a copy of every round that you’ve finished, under this name."
+    </NameDialog>
+  }
 }
 
 view NameDialog(title: Str, accept: Str, children: view(), on.named: Name, on.close) {

@@ -13,6 +13,7 @@ import ./interludes { StartOver, UnsavedWarning }
 import ./ledger { Ledger }
 import ./method { Method }
 import ./naming { SaveAnswers }
+import ./roster { MeasureGroup }
 
 pub view Results(study: Study, is_example: Bool = false) {
   live findings = study.findings()
@@ -42,6 +43,7 @@ pub view Results(study: Study, is_example: Bool = false) {
         if is_example {
           <div class="row">
             <button class="primary" on.click={play.take_detour(none)}>"Try it yourself"</button>
+            <MeasureGroup/>
           </div>
         } else {
           <NextSteps study={study} found={found}/>
@@ -93,5 +95,5 @@ view NextSteps(study: Study, found: Findings) {
       "A real pull is often just a few degrees, and can take more than one round to show."
     </small>
   }
-  <div class="row"><SaveAnswers/></div>
+  <div class="row"><SaveAnswers/><MeasureGroup/></div>
 }

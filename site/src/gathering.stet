@@ -1,0 +1,54 @@
+// The group that's being gathered. It's saved apart from the study, and can't change that.
+import storage
+import ./play
+import ./rules/group { Admission, Group }
+import ./rules/player { Flaw, Name, Player }
+
+live saved = storage.slot("group", Group(), area: :unsent)
+
+// What came of one file, or of one's own rounds.
+pub data Report { source: Text, outcome: Outcome }
+pub type Outcome = flawed(Flaw) | offered(Name, Admission)
+
+pub var is_open = false
+pub var reports = List<Report>()
+
+pub live players = @saved.value.players
+pub live is_unsaved = @saved.has_failed
+
+pub fn open() { @is_open = true }
+
+pub fn close() {
+  @is_open = false
+  @reports = []
+}
+
+pub action add_files(files: List<File>) {
+  queue if running
+
+  @reports = []
+  for file in files {
+    text = await Files.read_text(file)
+    outcome = offer(player.read_file(text else "")) catch flaw { Outcome.flawed(flaw) }
+    @reports.push(Report { source: Files.name(file), outcome })
+  }
+}
+
+pub fn add_own_rounds(name: Name) {
+  outcome = offer(Player(name, play.game.study.finished)) catch flaw { Outcome.flawed(flaw) }
+  @reports = [Report { source: "Your study", outcome }]
+}
+
+fn offer(player: Player) -> Outcome {
+  :offered(player.name, @saved.change(newest => newest.add(player)))
+}
+
+pub fn remove(player: Player) {
+  @saved.change(newest => newest.remove(player))
+  @reports = []
+}
+
+pub fn empty() {
+  @saved.set(Group())
+  @reports = []
+}
