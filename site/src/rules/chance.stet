@@ -25,13 +25,13 @@ claim [1, 2, 3].sum(rounds => matches_allowed(rounds) + 1) * 20 <= shuffle_count
 pub data Contest { real: Int, shuffled: List<Int> }
 
 // Scores the leans against the tugs that they really followed, and then dealt out to them at
-// random.
-pub fn contest(leans: [Int], tugs: [Int]) -> Contest {
+// random. Each stream has its own shuffles.
+pub fn contest(leans: [Int], tugs: [Int], stream: Int = 0) -> Contest {
   require leans.size == tugs.size
   claim result.real == score(leans, tugs) and result.shuffled.size == 999
-  claim result.shuffled == shuffled_orders(leans).map(order => score(order, tugs))
+  claim result.shuffled == shuffled_orders(leans, stream: stream).map(order => score(order, tugs))
 
-  shuffled = shuffled_orders(leans).map(order => score(order, tugs))
+  shuffled = shuffled_orders(leans, stream: stream).map(order => score(order, tugs))
   Contest { real: score(leans, tugs), shuffled }
 }
 
@@ -44,11 +44,11 @@ fn score(leans: [Int], tugs: [Int]) -> Int {
   total
 }
 
-fn shuffled_orders(leans: [Int]) -> List<List<Int>> {
+fn shuffled_orders(leans: [Int], stream: Int = 0) -> List<List<Int>> {
   claim result.size == 999
   claim every order in result { is_permutation(order, leans) }
 
-  var rng = random.new(shuffle_seed), orders = List<List<Int>>()
+  var rng = random.stream(shuffle_seed, stream), orders = List<List<Int>>()
   for _ in 0..shuffle_count {
     var order: List<Int> = leans
     rng.shuffle(edit order)
@@ -58,8 +58,23 @@ fn shuffled_orders(leans: [Int]) -> List<List<Int>> {
   orders
 }
 
+// Adds up several players' scores, for the real order and for each shuffle.
+pub fn together(contests: [Contest]) -> Contest {
+  require every one in contests { one.shuffled.size == shuffle_count }
+  claim result.real == contests.sum(one => one.real) and result.shuffled.size == 999
+  claim every i, total in result.shuffled { total == contests.sum(one => one.shuffled[i]) }
+
+  shuffled = List.filled_by(shuffle_count, i => contests.sum(one => one.shuffled[i]))
+  Contest { real: contests.sum(one => one.real), shuffled }
+}
+
 // How many shuffles pull at least as hard as the real order, in either direction.
 pub fn Contest.matches(self) -> Int { @shuffled.count(other => other.abs() >= @real.abs()) }
+
+// A score has to be larger than this to stand out.
+pub fn Contest.reach_of_chance(self, rounds: RoundCount) -> Int {
+  @shuffled.map(other => other.abs()).sorted().reversed()[matches_allowed(rounds)]
+}
 
 pub fn Contest.verdict(self, rounds: RoundCount) -> Verdict {
   spec as_strong = @shuffled.count(other => other.abs() >= @real.abs())

@@ -21,9 +21,11 @@ pub type Findings {
   pub readonly habit: Habit,
   // What's left of each answer's miss once the habit has been removed, in degrees.
   pub readonly leans: List<F64>,
-  contest: Contest,
+  // Which shuffles were used. A player's own results always have stream 0.
+  pub readonly stream: Int,
+  pub readonly contest: Contest,
   // The score that a pull of one degree would get.
-  score_per_degree: F64,
+  pub readonly score_per_degree: F64,
 }
   // The habit that's shown is the one that was removed, and it's fitted to all the answers.
   claim identical(
@@ -35,11 +37,14 @@ pub type Findings {
     identical(@leans[i], answer.counted_miss() - @habit.miss_at(answer.feather))
   }
   // What's scored and shuffled is each answer's lean, against the tug of its own gap.
-  claim @contest
-    == chance.contest(thousandths(@leans), thousandths(@answers.map(a => tug(a.gap()))))
+  claim @contest == chance.contest(
+    thousandths(@leans),
+    thousandths(@answers.map(a => tug(a.gap()))),
+    stream: @stream,
+  )
 
-pub fn Findings.new(answers: [Answer], rounds: RoundCount) -> Findings {
-  claim result.answers == answers and result.rounds == rounds
+pub fn Findings.new(answers: [Answer], rounds: RoundCount, stream: Int = 0) -> Findings {
+  claim result.answers == answers and result.rounds == rounds and result.stream == stream
 
   tilts = answers.map(answer => answer.feather)
   misses = answers.map(answer => answer.counted_miss())
@@ -53,7 +58,8 @@ pub fn Findings.new(answers: [Answer], rounds: RoundCount) -> Findings {
     answers,
     habit: habit.fit(tilts, misses),
     leans,
-    contest: chance.contest(thousandths(leans), thousandths(tugs)),
+    stream,
+    contest: chance.contest(thousandths(leans), thousandths(tugs), stream: stream),
     score_per_degree: dot(kept_tugs, tugs) * 1000.0 * 1000.0,
   }
 }
@@ -87,8 +93,7 @@ pub fn Findings.verdict(self) -> Verdict {
 
 // A pull has to be larger than this to stand out.
 pub fn Findings.reach_of_chance(self) -> F64 {
-  sizes = @shuffled_pulls().map(pull => pull.abs()).sorted().reversed()
-  sizes[chance.matches_allowed(@rounds)]
+  F64(@contest.reach_of_chance(@rounds)) / @score_per_degree
 }
 
 pub fn Findings.mean_lean(self, gap: Turn) -> F64 {

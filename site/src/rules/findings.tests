@@ -68,3 +68,9 @@ test "three rounds find a pull of three degrees in most unsteady players" {
   robot = Robot { pull: 3.0, habit: Habit { square: -4.0 }, wobble: 7.0 }
   expect count_players(60, seed => findings_for(robot, seed, rounds: 3).verdict() == :toward) > 30
 }
+
+test "a player's own shuffles are those that their saved study has always had" {
+  matches =
+    [1, 2, 3].map(rounds => findings_for(Robot { wobble: 6.0 }, 0, rounds: rounds).matches())
+  expect matches == [719, 364, 420]
+}

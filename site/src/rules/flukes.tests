@@ -1,7 +1,11 @@
 // How often luck fools the page. These players have no pull, and look at the verdict after each of
 // three rounds, through the same `Study.findings` that the page shows.
 import random { Rng }
+import ./group { Group }
 import ./habit { Habit }
+import ./player as entrant
+import ./pooled
+import ./round { Round }
 import ./sequence { Sequence }
 import ./study { Study }
 import ./tilt { Tilt, radians, turn_between }
@@ -77,4 +81,61 @@ test "of 5,000 players whose misses follow any one wave of tilt, at most 5% are 
   })
 
   expect fooled <= 250
+}
+
+// A group looks once. `miss_at` is also given the player's place in the group.
+fn is_group_fooled(
+  edit rng: Rng,
+  rounds_of_each: [Int],
+  miss_at: fn(Int, Tilt, Int, edit Rng) -> F64,
+) -> Bool {
+  var group = Group()
+  for place, count in rounds_of_each {
+    rounds = List.filled_by(count, _ => {
+      sequence = Sequence(edit rng)
+      needles = List.filled_by(37, index => {
+        feather = sequence.tilts[index]
+        miss = miss_at(place, feather, index, edit rng).round().to_int() else panic("it's finite")
+        Tilt((feather + miss).floor_mod(360))
+      })
+
+      Round { sequence, needles }
+    })
+
+    expect group.add(entrant.Player("Ann", rounds)) == :added
+  }
+
+  found = pooled.measure(group) else panic("there are two players")
+  found.verdict() != :unclear
+}
+
+test "of 1,000 groups whose players' habits and rounds all differ, at most 5% are told of a pull" {
+  set_time_limit(300s)
+  size = each(2, 10, 30)
+  fooled = List.filled_by(1000, seed => seed).count(seed => {
+    var rng = random.stream(200 + size, seed)
+    kinds = List.filled_by(size, _ => Player.all[rng.below(Player.all.size)])
+    is_group_fooled(
+      edit rng,
+      List.filled_by(size, _ => rng.between(1, 3)),
+      (place, feather, index, edit luck) => { kinds[place].miss(feather, index, edit luck) },
+    )
+  })
+
+  expect fooled <= 50
+}
+
+// What the fit leaves of a shared habit adds up over a group. This wave is the only one that leaves
+// much, and it leaves most when there are many players, each with one round and no unsteadiness.
+// Its true share is a little over 4%, and 2,000 groups are too few to tell that from 5%.
+test "of 4,000 full groups that share the worst habit, at most 5% are told of a pull" {
+  set_time_limit(900s)
+  fooled = List.filled_by(4000, seed => seed).count(seed => {
+    var rng = random.stream(300, seed)
+    is_group_fooled(edit rng, List.filled(100, 1), (_, feather, _, edit _) => {
+      10.0 * radians(8 * feather).sin()
+    })
+  })
+
+  expect fooled <= 200
 }

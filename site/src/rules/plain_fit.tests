@@ -3,6 +3,9 @@
 import math { pi }
 import random
 import ./chance { RoundCount }
+import ./group { Group }
+import ./player { Player }
+import ./pooled
 import ./sequence { Sequence, planned_steps }
 import ./study { Study }
 
@@ -105,4 +108,45 @@ test "the habit, the leans, their averages and the pull match a plain fit" (
 
   // The page scores in thousandths, and shows the pull to a tenth of a degree.
   expect found.pull().is_near(least_squares(rows, 5)[4], 0.02)
+}
+
+// Each lean that a player's habit leaves, and the shape of a pull at its gap.
+fn leans_and_shapes(study: Study) -> (List<F64>, List<F64>) {
+  rows = rows_of(study)
+  weights = least_squares(rows, 4)
+  leans = rows.map(row => row.miss - math.dot(weights, row.terms[..4]))
+  (leans, rows.map(row => row.terms[4]))
+}
+
+test "a group's pull matches one fit with a habit for each player, and its shuffles match plain ones" (
+  seed: u32,
+  players: [(RoundCount, Spread); 3],
+) {
+  // Some scatter keeps the shuffles from tying, which thousandths and floats would count apart.
+  studies = List.filled_by(3, at => {
+    scattered_study(Int(seed) + at, players[at].0, max(players[at].1, 2))
+  })
+
+  var group = Group(), rows = List<Row>()
+  for at, study in studies {
+    expect group.add(Player("Ann", study.finished)) == :added
+    for row in rows_of(study) {
+      habits = List.filled_by(12, term => if term / 4 == at { row.terms[term % 4] } else { 0.0 })
+      rows.push(Row { ..row, terms: habits + [row.terms[4]] })
+    }
+  }
+
+  found = pooled.measure(group) else panic("there are three players")
+  expect found.answer_count() == rows.size
+  expect found.pull().is_near(least_squares(rows, 13)[12], 0.02)
+
+  var rng = random.new(seed), parts = studies.map(leans_and_shapes), matches = 0
+  real = parts.sum(part => math.dot(part.0, part.1))
+  for _ in 0..999 {
+    for edit part in parts { rng.shuffle(edit part.0) }
+    if parts.sum(part => math.dot(part.0, part.1)).abs() >= real.abs() { matches += 1 }
+  }
+
+  // Two fair counts differ by a standard deviation of 22 at most.
+  expect (found.matches() - matches).abs() < 110
 }
