@@ -197,3 +197,8 @@ main:has(.results) {
 .group :is(th, td):first-child { padding-left: 0.75rem; }
 .back { justify-self: start; margin-left: -0.6rem; }
 .reports { display: grid; gap: 0.4rem; color: var(--cream); }
+
+#group-results { display: grid; gap: 2.5rem; margin-top: 2.5rem; padding-top: 2rem; border-top: 1px solid #ffffff1c; }
+#group-verdict { font-size: clamp(1.9rem, 3.4vw, 2.7rem); line-height: 1.08; }
+.group .stats { grid-template-columns: repeat(auto-fit, minmax(7.5rem, 1fr)); margin: 0; }
+.group .stats dd { color: var(--cream); }

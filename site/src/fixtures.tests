@@ -1,6 +1,6 @@
 // Finished studies for page tests to open.
 import json
-import test_tabs { BrowserTab, css, open_tab, wait }
+import test_tabs { BrowserTab, TestColor, css, open_tab, wait }
 import ./rules/chance { RoundCount }
 import ./rules/robot { Robot }
 import ./rules/round { Round }
@@ -82,4 +82,12 @@ pub fn open_group(browser: Str = "tab") -> BrowserTab {
   tab.set_frame_rate(5)
   tab.click("Measure a group")
   tab
+}
+
+// Both `across` and `up` run from -1 to 1 within the chart's frame.
+pub fn color_in(tab: BrowserTab, chart: Str, across: F64, up: F64) -> TestColor {
+  box = tab.bounding_box(css(chart))
+  x = 38.0 + (1.0 + across) / 2.0 * (box.width - 54.0)
+  y = 12.0 + (1.0 - up) / 2.0 * (box.height - 38.0)
+  tab.color_at(css(chart), x, y)
 }

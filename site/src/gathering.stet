@@ -3,8 +3,9 @@ import storage
 import ./play
 import ./rules/group { Admission, Group }
 import ./rules/player { Flaw, Name, Player }
+import ./rules/pooled { Pooled }
 
-live saved = storage.slot("group", Group(), area: :unsent)
+live saved = storage.slot("group", Group(), area: :unsent, on.outside_change: hide_results())
 
 // What came of one file, or of one's own rounds.
 pub data Report { source: Text, outcome: Outcome }
@@ -12,6 +13,12 @@ pub type Outcome = flawed(Flaw) | offered(Name, Admission)
 
 pub var is_open = false
 pub var reports = List<Report>()
+pub var results: Pooled? = none
+
+// The results on show are never those of some earlier group.
+tested claim if @results is some(shown) {
+  shown.members.map(member => member.player) == @players.sorted_by(player => player.id())
+}
 
 pub live players = @saved.value.players
 pub live is_unsaved = @saved.has_failed
@@ -21,7 +28,15 @@ pub fn open() { @is_open = true }
 pub fn close() {
   @is_open = false
   @reports = []
+  hide_results()
 }
+
+pub fn clear_amber() {
+  @saved.read_again()
+  @results = pooled.measure(@saved.value)
+}
+
+fn hide_results() { @results = none }
 
 pub action add_files(files: List<File>) {
   queue if running
@@ -40,15 +55,20 @@ pub fn add_own_rounds(name: Name) {
 }
 
 fn offer(player: Player) -> Outcome {
-  :offered(player.name, @saved.change(newest => newest.add(player)))
+  @saved.read_again()
+  admission = @saved.change(newest => newest.add(player))
+  if admission is :added | :replaced(_) { hide_results() }
+  :offered(player.name, admission)
 }
 
 pub fn remove(player: Player) {
   @saved.change(newest => newest.remove(player))
   @reports = []
+  hide_results()
 }
 
 pub fn empty() {
   @saved.set(Group())
   @reports = []
+  hide_results()
 }

@@ -1,7 +1,7 @@
 // How the page puts its numbers into words.
 import ./rules/answer { Answer }
 import ./rules/chance { Verdict, most_rounds, shuffle_count }
-import ./rules/findings { Findings, strongest_gap }
+import ./rules/findings { strongest_gap }
 import ./rules/habit { Habit }
 import ./rules/player { Flaw, longest_name }
 import ./rules/round { Round }
@@ -25,17 +25,17 @@ pub table headline(verdict: Verdict) -> Str {
   :unclear => "No pull stands out from chance"
 }
 
-pub fn summary(found: Findings) -> Text {
-  size = "{found.pull().abs().to_fixed(1)}°"
-  matches = if found.matches() == 0 { "none" } else { "{found.matches()}" }
-  shuffles = "{shuffle_count} shuffled orders of the same answers, {matches} leaned as hard"
+pub fn summary(verdict: Verdict, pull: F64, matches: Int) -> Text {
+  size = "{pull.abs().to_fixed(1)}°"
+  count = if matches == 0 { "none" } else { "{matches}" }
+  shuffles = "{shuffle_count} shuffled orders of the same answers, {count} leaned as hard"
   occasion = "When the last feather lay about {strongest_gap}° from the new one"
-  match found.verdict() {
+  match verdict {
     :toward => "{occasion}, it drew the needle {size} toward itself. Of {shuffles}."
     :away => "{occasion}, it pushed the needle {size} away. Of {shuffles}."
     :unclear if size == "0.0°" => "The curve that fits best is flat. Of {shuffles}."
     :unclear => {
-      way = direction(found.pull() > 0.0)
+      way = direction(pull > 0.0)
       "The curve that fits best leans {size} {way} the last feather, but that may be luck. Of {shuffles}."
     }
   }

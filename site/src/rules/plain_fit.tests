@@ -140,6 +140,12 @@ test "a group's pull matches one fit with a habit for each player, and its shuff
   expect found.answer_count() == rows.size
   expect found.pull().is_near(least_squares(rows, 13)[12], 0.02)
 
+  leans = studies.flat_map(study => leans_and_shapes(study).0)
+  for step in planned_steps {
+    at_step = List.filled_by(rows.size, i => i).filter(i => rows[i].gap == F64(step))
+    expect found.mean_lean(step).is_near(at_step.sum(i => leans[i]) / F64(at_step.size), 0.001)
+  }
+
   var rng = random.new(seed), parts = studies.map(leans_and_shapes), matches = 0
   real = parts.sum(part => math.dot(part.0, part.1))
   for _ in 0..999 {

@@ -4,11 +4,12 @@ import ./findings { Findings }
 import ./group { Group }
 import ./player { Player }
 import ./sequence { planned_steps }
+import ./tilt { Turn }
 
 pub const fewest_players = 2
 
 // A group is meant to be looked at once, so it has the allowance of a player's first look.
-const looks = 1
+pub const looks = 1
 
 pub type Member { pub readonly player: Player, pub readonly found: Findings }
   // The habit that's removed and the leans that are shuffled are this player's alone.
@@ -61,6 +62,12 @@ pub fn Pooled.pull(self) -> F64 { F64(@contest.real) / @score_per_degree() }
 
 pub fn Pooled.reach_of_chance(self) -> F64 {
   F64(@contest.reach_of_chance(looks)) / @score_per_degree()
+}
+
+// Every round has each gap equally often, so a player's average weighs as their rounds do.
+pub fn Pooled.mean_lean(self, gap: Turn) -> F64 {
+  total = @members.sum(member => member.found.mean_lean(gap) * F64(member.found.rounds))
+  total / F64(@members.sum(member => Int(member.found.rounds)))
 }
 
 pub fn Pooled.matches(self) -> Int {

@@ -1,19 +1,11 @@
 // The expected figures come from a least-squares fit of the fixtures that was made outside Stet.
-import test_tabs { BrowserTab, TestColor, css }
-import ../fixtures { drawn_misses, open_results, pushed_misses, upright_misses }
+import test_tabs { TestColor, css }
+import ../fixtures { color_in, drawn_misses, open_results, pushed_misses, upright_misses }
 
 with test_tabs
 
 const honey = TestColor { r: 246, g: 183, b: 60, a: 255 }
 const cream = TestColor { r: 247, g: 236, b: 214, a: 255 }
-
-// Both `across` and `up` run from -1 to 1 within the chart's frame.
-fn color_in(tab: BrowserTab, chart: Str, across: F64, up: F64) -> TestColor {
-  box = tab.bounding_box(css(chart))
-  x = 38.0 + (1.0 + across) / 2.0 * (box.width - 54.0)
-  y = 12.0 + (1.0 - up) / 2.0 * (box.height - 38.0)
-  tab.color_at(css(chart), x, y)
-}
 
 test "a pull's curve rises on the clockwise side, among the leans that the habit leaves" {
   tab = open_results([drawn_misses])

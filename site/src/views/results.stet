@@ -7,7 +7,7 @@ import ../rules/round { Round }
 import ../rules/sequence { feathers_in_round }
 import ../rules/study { Study }
 import ../wording
-import ./charts { Chart }
+import ./charts { Chart, CurveLegend }
 import ./gallery { Gallery }
 import ./interludes { StartOver, UnsavedWarning }
 import ./ledger { Ledger }
@@ -28,18 +28,12 @@ pub view Results(study: Study, is_example: Bool = false) {
           " · {study.finished.size * feathers_in_round} feathers"
         </p>
         <h1 tabindex="-1" autofocus>{wording.headline(found.verdict())}</h1>
-        <p id="summary">{wording.summary(found)}</p>
+        <p id="summary">{wording.summary(found.verdict(), found.pull(), found.matches())}</p>
       </header>
       <Rounds rounds={study.finished}/>
       <div class="outcome">
         <Chart kind={:curve} found={found}/>
-        <p class="legend">
-          <span class="key-fit">"Best fit"</span>
-          <span class="key-mean">"Average"</span>
-          <span class="key-answer">"One answer"</span>
-          <span class="key-beyond">"Off the chart"</span>
-          <span class="key-chance">"What luck could fit"</span>
-        </p>
+        <CurveLegend/>
         if is_example {
           <div class="row">
             <button class="primary" on.click={play.take_detour(none)}>"Try it yourself"</button>

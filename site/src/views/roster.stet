@@ -7,7 +7,9 @@ import widgets/dialog
 import ../gathering { Report }
 import ../play
 import ../rules/group { most_players }
+import ../rules/pooled { fewest_players }
 import ../wording
+import ./group_results { GroupResults }
 import ./naming { AddOwnRounds }
 
 pub view MeasureGroup(...button) {
@@ -46,13 +48,28 @@ pub view Roster() {
             "The group’s latest changes couldn’t be saved, so closing this tab will lose them."
           </p>
         }
+        <p>
+          <b>"Gather everyone first."</b>
+          " Each further look at the results is another chance of a fluke."
+        </p>
         <div class="row">
+          <button
+            class="primary"
+            disabled={gathering.players.size < fewest_players or gathering.results is not none}
+            on.click={gathering.clear_amber()}
+          >
+            "Clear the group’s amber"
+          </button>
           <button disabled={gathering.players.is_empty()} on.click={ask_to_empty()}>
             "Empty the group"
           </button>
         </div>
+        if gathering.players.size < fewest_players {
+          <small>"It takes two players or more."</small>
+        }
       </section>
     </div>
+    if gathering.results is some(results) { <GroupResults pooled={results}/> }
   </article>
 }
 

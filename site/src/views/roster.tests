@@ -30,6 +30,7 @@ test "a file that's saved in one browser can be chosen in another" {
   tab.add_file("ann.json", "application/json", ann.downloads()[0].body)
   tab.type("Add files", "ann.json")
   expect listed(tab) == ["Ann 1"] and reports(tab) == ["1 player went in."]
+  expect tab.is_disabled("Clear the group’s amber") and tab.is_visible("Gather everyone first.")
 }
 
 test "the first screen, the pause and the results each open the group, and Back returns there" {

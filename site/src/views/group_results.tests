@@ -1,0 +1,143 @@
+import test_tabs { BrowserTab, TestColor, css }
+import ../fixtures { drop, file_of, open_group, rounds_of }
+import ../rules/chance { RoundCount }
+import ../rules/habit { Habit }
+import ../rules/robot { Robot }
+
+with test_tabs
+
+const clear = "Clear the group’s amber"
+const honey = TestColor { r: 246, g: 183, b: 60, a: 255 }
+const cream = TestColor { r: 247, g: 236, b: 214, a: 255 }
+
+fn file(name: Str, robot: Robot, rounds: RoundCount, seed: Int) -> (Text, Text) {
+  ("{name}.json", file_of(name, rounds_of(robot, rounds, seed)))
+}
+
+fn ann() -> (Text, Text) { file("Ann", Robot { pull: 6.0 }, 1, 1) }
+fn ben() -> (Text, Text) { file("Ben", Robot { pull: 2.0 }, 3, 2) }
+
+fn cleared(files: [(Text, Text)], browser: Str = "tab") -> BrowserTab {
+  tab = open_group(browser: browser)
+  drop(tab, files)
+  tab.click(clear)
+  tab
+}
+
+fn verdict(tab: BrowserTab) -> Text { tab.texts(css("#group-verdict")).join("") }
+fn summary(tab: BrowserTab) -> Text { tab.texts(css("#summary")).join("") }
+fn counts(tab: BrowserTab) -> List<Text> { tab.texts(css(".stats dd")) }
+
+fn on_curve(tab: BrowserTab, gap: F64, lean: F64) -> TestColor {
+  fixtures.color_in(tab, "#curve", gap / 90.0, lean / 8.0)
+}
+
+test "the results give the verdict, the pull, the counts and the curve" {
+  tab = cleared([ann(), ben()])
+  expect verdict(tab) == "The answers lean toward the feather before"
+  expect summary(tab).contains("it drew the needle 2.9° toward itself.")
+  expect counts(tab) == ["2", "144", "0 of 999"] and tab.is_focused(css("#group-verdict"))
+  expect on_curve(tab, 25.0, 2.9) == honey and on_curve(tab, -25.0, -2.9) == honey
+  expect tab.has_text(css("#group-results"), "at most 19 shuffles")
+}
+
+test "other names and another order of adding give the same figures" {
+  robot = Robot { pull: 1.0, wobble: 8.0 }
+  one = cleared([file("A", robot, 1, 1), file("B", robot, 2, 2), file("C", robot, 1, 3)])
+  other =
+    cleared([file("A", robot, 1, 3), file("Z", robot, 1, 1), file("0", robot, 2, 2)], browser: "b")
+  expect summary(one).contains("may be luck") and summary(one) == summary(other)
+  expect counts(one) == counts(other)
+}
+
+test "two opposite habits give a flat curve, which every shuffle matches" {
+  tab = cleared([
+    file("Cal", Robot { habit: Habit { clockwise: 8.0 } }, 1, 1),
+    file("Dee", Robot { habit: Habit { clockwise: -8.0 } }, 1, 2),
+  ])
+  expect verdict(tab) == "No pull stands out from chance" and counts(tab)[2] == "999 of 999"
+  expect summary(tab).starts_with("The curve that fits best is flat.")
+  for gap in [-75.0, -20.0, 10.0, 45.0] {
+    expect on_curve(tab, gap, 0.0) == cream and on_curve(tab, gap, 7.7).a == 0
+  }
+}
+
+test "nothing of the results shows before the press" {
+  tab = open_group()
+  drop(tab, [ann(), ben()])
+  expect not tab.screen().contains("°") and tab.count(css("canvas")) == 0
+  tab.click(clear)
+  expect tab.screen().contains("°") and tab.count(css("canvas")) > 0
+}
+
+type Event =
+  | addition
+  | replacement
+  | removal
+  | emptying
+  | other_tab
+  | missed_save
+  | reload
+  | leaving
+
+test "any change hides the results, and they stay hidden if it's undone" {
+  set_time_limit(120s)
+  tab = cleared([ann(), ben(), file("Cal", Robot {}, 1, 3)])
+  before = tab.stored(:unsent, "group")
+  expect verdict(tab) != ""
+  match each(Event.all) {
+    :addition => drop(tab, [file("Dee", Robot {}, 1, 4)])
+    :replacement => drop(tab, [file("Ann", Robot { pull: 6.0 }, 2, 1)])
+    :removal => tab.click("Remove Cal")
+    :emptying => {
+      tab.click("Empty the group")
+      tab.click("Empty it")
+    }
+    :other_tab => open_group().click("Remove Cal")
+    :missed_save => {
+      tab.store(:unsent, "group", "\{}", is_heard: false)
+      drop(tab, [("photo.jpg", "?"), ann()])
+    }
+    :reload => {
+      tab.reload()
+      tab.click("Measure a group")
+    }
+    :leaving => {
+      tab.click("Back")
+      tab.click("Measure a group")
+    }
+  }
+
+  expect verdict(tab) == ""
+  tab.store(:unsent, "group", before)
+  expect verdict(tab) == "" and tab.is_visible("3 of 100 players") and tab.is_enabled(clear)
+}
+
+test "a file that changes nothing leaves them on show" {
+  tab = cleared([ann(), ben()])
+  drop(tab, [ann(), ("photo.jpg", "?")])
+  expect counts(tab) == ["2", "144", "0 of 999"]
+}
+
+fn crowd() -> List<(Text, Text)> {
+  List.filled_by(100, at => {
+    file("Player {at + 1}", Robot { pull: 3.0, wobble: 8.0 }, if at == 0 { 2 } else { 3 }, at)
+  })
+}
+
+test "a full group refuses a new player, takes a later file, and counts every answer" {
+  set_time_limit(180s)
+  tab = open_group()
+  drop(tab, crowd())
+  drop(tab, [file("New", Robot {}, 1, 100), file("Later", Robot { pull: 3.0, wobble: 8.0 }, 3, 0)])
+  expect tab.texts(css(".reports p")) == [
+    "New.json was refused. The group already has 100 players.",
+    "Later.json has more rounds, so Later takes the place of Player 1.",
+  ]
+  tab.click(clear)
+  expect counts(tab) == ["100", "10,800", "0 of 999"]
+  tab.click("Remove Player 2")
+  expect verdict(tab) == ""
+  tab.click(clear)
+  expect counts(tab) == ["99", "10,692", "0 of 999"]
+}
