@@ -128,7 +128,7 @@ main:has(.results) {
 @media (min-width: 60rem) {
   .reveal { grid-template: auto 1fr / minmax(0, 1.15fr) minmax(0, 1fr); }
   .reveal > header { padding-top: 1rem; }
-  .rounds { grid-area: 1 / 1 / 3; }
+  .reveal > .rounds { grid-area: 1 / 1 / 3; }
 }
 
 .rounds [role="tablist"] { justify-content: center; margin-bottom: 0.5rem; }
@@ -202,3 +202,4 @@ main:has(.results) {
 #group-verdict { font-size: clamp(1.9rem, 3.4vw, 2.7rem); line-height: 1.08; }
 .group .stats { grid-template-columns: repeat(auto-fit, minmax(7.5rem, 1fr)); margin: 0; }
 .group .stats dd { color: var(--cream); }
+#pull-picker { cursor: pointer; -webkit-tap-highlight-color: transparent; }

@@ -41,6 +41,11 @@ pub fn summary(verdict: Verdict, pull: F64, matches: Int) -> Text {
   }
 }
 
+pub fn own_pull(pull: F64) -> Text {
+  size = "{pull.abs().to_fixed(1)}°"
+  if size == "0.0°" { size } else if pull > 0.0 { "{size} toward" } else { "{size} away" }
+}
+
 fn direction(is_toward: Bool) -> Str {
   if is_toward { "toward" } else { "away from" }
 }

@@ -61,7 +61,7 @@ pub fn Plot.label_degrees(self, pen: Pen, values: [F64]) {
   for value in values { @label_x(pen, value, degrees_text(value)) }
 }
 
-fn degrees_text(value: F64) -> Text { "{value.to_fixed(0).replace("-", "−")}°" }
+pub fn degrees_text(value: F64) -> Text { "{value.to_fixed(0).replace("-", "−")}°" }
 
 // Adds a curve over each whole degree of the chart's width to the pen's path.
 pub fn Plot.trace(self, pen: Pen, height_at: fn(Int) -> F64) {

@@ -141,3 +141,61 @@ test "a full group refuses a new player, takes a later file, and counts every an
   tab.click(clear)
   expect counts(tab) == ["99", "10,692", "0 of 999"]
 }
+
+fn players(tab: BrowserTab) -> List<Text> { tab.texts(css("option")) }
+fn story(tab: BrowserTab) -> Text { tab.texts(css(".gallery [role=status]")).join("") }
+
+// The color at a pull, in a picture with named rows that are 56 pixels high.
+fn in_row_of(tab: BrowserTab, row: Int, pull: F64, limit: F64) -> TestColor {
+  width = tab.bounding_box(css("#pulls")).width
+  x = 140.0 + (1.0 + pull / limit) / 2.0 * (width - 194.0)
+  tab.color_at(css("#pulls"), x, 58.0 + 56.0 * F64(row) + 5.0)
+}
+
+fn is_amber(color: TestColor) -> Bool { color.a == 255 and color.r > 200 and color.b < 100 }
+
+test "each player's own pull is listed and drawn beside the group's" {
+  tab = cleared([ben(), ann()])
+  expect players(tab) == ["Ann: 6.3° toward", "Ben: 1.9° toward"]
+  expect is_amber(in_row_of(tab, 0, 6.3, 8.0)) and not is_amber(in_row_of(tab, 0, 1.9, 8.0))
+  expect is_amber(in_row_of(tab, 1, 1.9, 8.0)) and not is_amber(in_row_of(tab, 1, 6.3, 8.0))
+  expect in_row_of(tab, 0, 2.92, 8.0) == honey and in_row_of(tab, 1, 2.92, 8.0) == honey
+}
+
+test "a pull and a push show on their own sides, and claim nothing together" {
+  tab = cleared([file("Fay", Robot { pull: -5.0 }, 3, 1), file("Eve", Robot { pull: 5.0 }, 3, 2)])
+  expect verdict(tab) == "No pull stands out from chance"
+  expect players(tab) == ["Eve: 5.1° toward", "Fay: 5.1° away"]
+  expect is_amber(in_row_of(tab, 0, 5.0, 6.0)) and is_amber(in_row_of(tab, 1, -5.0, 6.0))
+}
+
+test "picking a player, in the picture or by name, shows their feathers and ghosts" {
+  tab = cleared([file("Ben", Robot { pull: -2.0 }, 3, 2), file("Cal", Robot { pull: 6.0 }, 1, 1)])
+  expect story(tab).ends_with("6° toward that one.") and not tab.is_visible("Round 3")
+  tab.point_at(css("#pulls"), 200.0, 114.0)
+  tab.pointer_down()
+  tab.pointer_up()
+  expect story(tab).ends_with("2° away from that one.") and tab.is_visible("Round 3")
+  expect tab.count(css(".brooch input")) == 37
+  tab.type("Player", "Cal: 6.3° toward")
+  expect story(tab).ends_with("6° toward that one.") and not tab.is_visible("Round 3")
+}
+
+test "a hundred players each have a drop in a picture that fits a phone" {
+  set_time_limit(180s)
+
+  // Their pulls are all within half a degree of 6, or of -6.
+  tab = cleared(List.filled_by(100, at => {
+    file("{at}".pad_end(30, 'W'), Robot { pull: if at < 60 { 6.0 } else { -6.0 } }, 1, at)
+  }))
+
+  tab.resize(360, 640)
+  box = tab.bounding_box(css("#pulls"))
+  expect box.height <= 640.0 and not tab.overflows_horizontally(css("html"))
+  expect players(tab).size == 100
+  for row in 0..100 {
+    pull = if row < 60 { 6.3 } else { -6.3 }
+    x = 20.0 + (1.0 + pull / 8.0) / 2.0 * (box.width - 40.0)
+    expect tab.color_at(css("#pulls"), x, 32.8 + 5.6 * F64(row)).r > 160
+  }
+}

@@ -49,7 +49,7 @@ pub view Results(study: Study, is_example: Bool = false) {
   </article>
 }
 
-view Rounds(rounds: List<Round>) {
+pub view Rounds(rounds: List<Round>) {
   var shown: Int = rounds.size - 1
 
   <div class="rounds">
