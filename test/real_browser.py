@@ -1,0 +1,78 @@
+# Serves the built site, and drives a real Chromium on it, for the scripts beside this file.
+import contextlib, functools, http.server, json, os, shutil, signal, socket, subprocess, sys
+import threading, time
+
+chromium = os.environ.get("CHROME_PATH") or shutil.which("chromium")
+if not chromium:
+    with open(os.environ["SKIP_FILE"], "w") as reason:
+        reason.write("Chromium wasn't found")
+    sys.exit()
+
+
+class QuietFiles(http.server.SimpleHTTPRequestHandler):
+    def log_message(self, *_):
+        pass
+
+
+class Tab:
+    """A tab that's driven by the DevTools protocol, whose messages each end in a zero byte."""
+
+    def __init__(self, pipe, url):
+        self.pipe, self.unread, self.sent, self.session = pipe, b"", 0, {}
+        target = self.call("Target.createTarget", url=url)
+        self.session = self.call("Target.attachToTarget", **target, flatten=True)
+
+    def call(self, method, **params):
+        self.sent += 1
+        request = {"id": self.sent, "method": method, "params": params, **self.session}
+        self.pipe.sendall(json.dumps(request).encode() + b"\0")
+        while True:
+            while b"\0" not in self.unread:
+                self.unread += self.pipe.recv(65536) or sys.exit("Chromium has gone")
+            message, self.unread = self.unread.split(b"\0", 1)
+            reply = json.loads(message)
+            if reply.get("id") == self.sent:
+                return reply.get("result", {})
+
+    def value_of(self, script):
+        return self.call("Runtime.evaluate", expression=script).get("result", {}).get("value")
+
+    def repeat_until_true(self, script, wanted):
+        deadline = time.monotonic() + 30
+        while not self.value_of(script):
+            if time.monotonic() > deadline:
+                sys.exit(f"Expected {wanted!r} in {self.value_of('document.body.innerText')!r}")
+            time.sleep(0.1)
+
+    def expect(self, text):
+        self.repeat_until_true(f"document.body.innerText.includes({json.dumps(text)})", text)
+
+    def click(self, label):
+        button = f"""[...document.querySelectorAll("button:enabled")]
+            .find(button => button.innerText == {json.dumps(label)})"""
+        self.repeat_until_true(f"{button}.click(), true", label)
+
+
+@contextlib.contextmanager
+def doomed_tab(profile, url):
+    ours, theirs = socket.socketpair()
+    ours.settimeout(60)
+    # Chromium reads its commands from descriptor 3, and replies on 4.
+    browser = subprocess.Popen(
+        ["sh", "-c", 'exec "$@" 3<&0 4>&0 </dev/null', "sh", chromium, "--headless", "--no-sandbox",
+         "--disable-background-networking", "--remote-debugging-pipe", f"--user-data-dir={profile}"],
+        stdin=theirs, stderr=subprocess.DEVNULL, start_new_session=True)
+    theirs.close()
+    try:
+        yield Tab(ours, url)
+        # A save reaches the disk a moment after it's made.
+        time.sleep(3)
+    finally:
+        os.killpg(browser.pid, signal.SIGKILL)
+        browser.wait()
+
+
+files = functools.partial(QuietFiles, directory=os.environ["SITE"])
+server = http.server.ThreadingHTTPServer(("127.0.0.1", 0), files)
+threading.Thread(target=server.serve_forever, daemon=True).start()
+url = f"http://127.0.0.1:{server.server_port}/"
