@@ -28,6 +28,13 @@ fn pin_color(tab: BrowserTab, degrees: Int) -> TestColor {
   tab.color_at(css("#close-up"), width / 2.0 + x, width / 2.0 + y)
 }
 
+// Each pair is a tilt, and how far to go across it or along it in radiuses of the drop.
+fn close_up_color(tab: BrowserTab, width: F64, across: (Int, F64), along: (Int, F64)) -> TestColor {
+  radius = width * 132.0 / 310.0
+  (aside, ahead) = (toward(across.0 + 90, across.1 * radius), toward(along.0, along.1 * radius))
+  tab.color_at(css("#close-up"), width / 2.0 + aside.0 + ahead.0, width / 2.0 + aside.1 + ahead.1)
+}
+
 test "the amber clears to show every true feather beside its ghost" {
   tab = open_saved(study_text([drawn_misses]))
   expect cloudiness(tab, 36) == 255
@@ -56,6 +63,25 @@ test "picking a drop tells its story, and pins its three tilts in the close-up" 
   expect is_blue(pin_color(tab, 315))
   expect pin_color(tab, 315 + 64) == TestColor { r: 255, g: 250, b: 240, a: 255 }
   expect pin_color(tab, 14) == TestColor { r: 58, g: 26, b: 5, a: 255 }
+}
+
+test "the close-up shows the whole of both feather and ghost, however small the miss" {
+  tab = open_results([drawn_misses])
+  width = tab.bounding_box(css("#close-up")).width
+
+  // These miss by 0, 1, -3 and 7 degrees.
+  for index in [32, 8, 1, 15] {
+    tab.click("Feather {index + 1}")
+    (tilt, miss) = (tilts[index], drawn_misses[index])
+    aside = if miss < 0 { -0.29 } else { 0.29 }
+    for along in [-0.3, 0.0, 0.4] {
+      for vane in [-0.06, 0.06] {
+        expect is_blue(close_up_color(tab, width, (tilt, -aside + vane), (tilt, along)))
+        ghost = close_up_color(tab, width, (tilt, aside + vane), (tilt + miss, along))
+        expect ghost.r > 220 and ghost.b > 150
+      }
+    }
+  }
 }
 
 test "each round has a tab, and the latest is shown first" {

@@ -1,5 +1,5 @@
-import test_tabs { BrowserTab, wait }
-import ../player { answer, color_on_knot, heading, is_blue, open_page, wait_for_needle }
+import test_tabs { BrowserTab, TestColor, css, wait }
+import ../player { answer, color_on_knot, heading, is_blue, open_page, toward, wait_for_needle }
 
 with test_tabs
 
@@ -12,6 +12,12 @@ fn seen_tilt(tab: BrowserTab) -> Int {
   quill[quill.size / 2]
 }
 
+// The color on a feather of the close-up, which stands toward `side` of the knot's middle.
+fn on_vane(tab: BrowserTab, side: Int, degrees: Int) -> TestColor {
+  (aside, along) = (toward(side, 49.0), toward(degrees, 100.0))
+  tab.color_at(css("#stage"), 640.0 + aside.0 + along.0, 344.0 + aside.1 + along.1)
+}
+
 test "a practice feather shows its ghost and the size of the miss, and isn't saved" {
   tab = open_page()
   tab.set_frame_rate(10)
@@ -21,8 +27,8 @@ test "a practice feather shows its ghost and the size of the miss, and isn't sav
   answer(tab, tilt + 180 + 40)
   expect heading(tab) == "40° off"
   wait(200ms)
-  ghost = color_on_knot(tab, tilt + 40, 110.0)
-  expect is_blue(color_on_knot(tab, tilt, 110.0)) and ghost.r > 240 and ghost.b > 180
+  ghost = on_vane(tab, tilt + 90, tilt + 40)
+  expect is_blue(on_vane(tab, tilt - 90, tilt)) and ghost.r > 240 and ghost.b > 180
   expect tab.stored(:unsent, "study") is none
   tab.click("Begin")
   expect heading(tab) == "Feather 1 of 37"
