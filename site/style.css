@@ -135,7 +135,7 @@ main:has(.results) {
 .gallery figcaption { margin: 0.75rem auto 0; max-width: 34rem; text-align: center; }
 .gallery figcaption p { min-height: 2lh; color: var(--cream); font: 1.1rem / 1.3 var(--font-heading); text-wrap: balance; }
 
-.brooch { position: relative; aspect-ratio: 1; }
+.brooch { position: relative; aspect-ratio: 1; container-type: inline-size; }
 .brooch input, .close-up { position: absolute; translate: -50% -50%; }
 .brooch input { appearance: none; margin: 0; border: 0; border-radius: 50%; background: none; box-shadow: none; cursor: pointer; }
 .brooch input::before, .brooch input::after { content: none; }
@@ -143,6 +143,15 @@ main:has(.results) {
 .brooch input:checked { box-shadow: 0 0 0 2.5px var(--cream), 0 0 18px 4px #f6b73c90; }
 #cloud { position: absolute; inset: 0; }
 .close-up { top: 50%; left: 50%; }
+
+.tags > * { position: absolute; translate: -50% -50%; pointer-events: none; }
+.drop-number { color: #1c0d01; font: 700 max(10px, 2.3cqw) / 1 var(--font-sans); letter-spacing: -0.04em; text-shadow: 0 0 3px #ffd470, 0 0 2px #ffd470; }
+.mark { display: grid; place-content: center; width: 1em; height: 1em; font: 700 max(11px, 2.5cqw) / 1 var(--font-sans); }
+.mark-toward { border-radius: 50%; background: #1c0d01; color: #fff; }
+.mark-away { border-radius: 15%; background: #fff; color: #1c0d01; }
+.gallery .legend { justify-content: center; padding: 0.4rem 0 0.2rem; }
+.gallery .legend span::before { content: none; }
+.legend .mark { font-size: 0.95rem; box-shadow: 0 0 0 2px #e0850f; }
 
 @media (prefers-reduced-motion: no-preference) {
   .close-up { animation: clear 1.6s ease-out; }

@@ -72,8 +72,8 @@ pub fn drop_story(round: Round, index: Int) -> Text {
 }
 
 fn ghost_story(answer: Answer) -> Text {
-  if answer.miss() == 0 { return "Its ghost is exact." }
-  "Its ghost leans {answer.miss().abs()}° {direction(answer.miss() * answer.gap() > 0)} that one."
+  way = answer.leaning() else return "Its ghost is exact."
+  "Its ghost leans {answer.miss().abs()}° {direction(way == :toward)} that one."
 }
 
 pub fn flaw_reason(flaw: Flaw) -> Text {

@@ -29,6 +29,13 @@ pub fn Answer.gap(self) -> Turn {
   turn_between(@feather, @previous)
 }
 
+pub type Leaning = toward | away
+
+// Which way the needle missed, as seen from the feather before. It's none for an exact answer.
+pub fn Answer.leaning(self) -> Leaning? {
+  if @miss() == 0 { none } else if @miss() * @gap() > 0 { :toward } else { :away }
+}
+
 expect Answer { previous: 20, feather: 350, needle: 174 }.miss() == 4
 expect Answer { previous: 20, feather: 350, needle: 174 }.gap() == 30
 expect Answer { previous: 20, feather: 350, needle: 280 }.counted_miss() == -30.0

@@ -5,6 +5,7 @@ import ../paint/brooch
 import ../paint/feather { Plumage }
 import ../paint/pen { Disc, fresh_pen, within }
 import ../paint/specimen
+import ../rules/answer { Leaning }
 import ../rules/round { Round }
 import ../wording
 
@@ -33,10 +34,15 @@ pub view Gallery(round: Round, plumage: Plumage) {
       </div>
       for index in 0..round.needles.size {
         <Drop index={index} is_picked={index == @picked} on.pick={@picked = index}/>
+        <Tags round={round} index={index}/>
       }
     </div>
     <figcaption>
       <p role="status">{wording.drop_story(round, @picked)}</p>
+      <div class="legend">
+        <span><Mark way={:toward}/>"Leaned toward the one before"</span>
+        <span><Mark way={:away}/>"Leaned away"</span>
+      </div>
       <small>
         "Pick any drop. The pale ghost is the answer, and the dotted line is the feather before."
       </small>
@@ -59,6 +65,37 @@ view Drop(index: Int, is_picked: Bool, on.pick) {
     style.width="{percent(@disc.radius * 2.0)}%"
     style.height="{percent(@disc.radius * 2.0)}%"
   />
+}
+
+// A drop's number goes beside its feather and its mark beside its ghost, clear of both.
+view Tags(round: Round, index: Int) {
+  live disc = brooch.setting(index)
+  live aside =
+    specimen.toward_ghost(round.sequence.tilts[index], round.needles[index], @disc.radius * 0.69)
+  live leaning = if index == 0 { none } else { round.answers()[index - 1].leaning() }
+
+  <div class="tags" aria-hidden="true">
+    <span
+      class="drop-number"
+      style.left="{percent(@disc.x - @aside.0)}%"
+      style.top="{percent(@disc.y - @aside.1)}%"
+    >
+      "{index + 1}"
+    </span>
+    if @leaning is some(way) {
+      <Mark
+        way={way}
+        style.left="{percent(@disc.x + @aside.0)}%"
+        style.top="{percent(@disc.y + @aside.1)}%"
+      />
+    }
+  </div>
+}
+
+view Mark(way: Leaning, ...b) {
+  <b class="mark mark-{way.name}" ...>
+    if way == :toward { "+" } else { "−" }
+  </b>
 }
 
 fn percent(length: F64) -> F64 { length / brooch.size * 100.0 }

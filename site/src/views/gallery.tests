@@ -1,4 +1,4 @@
-import test_tabs { BrowserTab, TestColor, css, wait }
+import test_tabs { BoundingBox, BrowserTab, TestColor, css, wait }
 import ../fixtures { drawn_misses, open_results, open_saved, pushed_misses, study_text, tilts }
 import ../player { is_blue, toward }
 
@@ -82,6 +82,33 @@ test "the close-up shows the whole of both feather and ghost, however small the 
       }
     }
   }
+}
+
+test "each drop has its number, and a sign for the way that its ghost leaned" {
+  tab = open_results([drawn_misses])
+  tab.resize(each(360, 1280), 800)
+  expect tab.texts(css(".drop-number")) == List.filled_by(37, i => "{i + 1}")
+
+  // The first ghost isn't measured, and the 33rd is exact.
+  var marks = List<Text>(), marked = List<Int>()
+  for i in 1..37 {
+    if drawn_misses[i] == 0 { continue }
+    was_clockwise = (tilts[i - 1] - tilts[i]).floor_mod(360) < 180
+    marks.push(if was_clockwise == (drawn_misses[i] > 0) { "+" } else { "−" })
+    marked.push(i)
+  }
+
+  expect tab.texts(css(".brooch .mark")) == marks and marks[..2] == ["−", "+"]
+  drops = tab.bounding_boxes(css(".brooch input"))
+  for i, box in tab.bounding_boxes(css(".drop-number")) { expect is_centered_on(box, drops[i]) }
+  for i, box in tab.bounding_boxes(css(".brooch .mark")) {
+    expect is_centered_on(box, drops[marked[i]])
+  }
+}
+
+fn is_centered_on(box: BoundingBox, drop: BoundingBox) -> Bool {
+  across = box.x + box.width / 2.0 - drop.x - drop.width / 2.0
+  across.hypot(box.y + box.height / 2.0 - drop.y - drop.height / 2.0) < drop.width / 2.0
 }
 
 test "each round has a tab, and the latest is shown first" {
