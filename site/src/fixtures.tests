@@ -88,6 +88,7 @@ pub fn open_group(browser: Str = "tab") -> BrowserTab {
 pub fn color_in(tab: BrowserTab, chart: Str, across: F64, up: F64) -> TestColor {
   box = tab.bounding_box(css(chart))
   x = 38.0 + (1.0 + across) / 2.0 * (box.width - 54.0)
-  y = 12.0 + (1.0 - up) / 2.0 * (box.height - 38.0)
+  margin = if chart == "#curve" { 16.0 } else { 0.0 }
+  y = 12.0 + margin + (1.0 - up) / 2.0 * (box.height - 38.0 - 2.0 * margin)
   tab.color_at(css(chart), x, y)
 }

@@ -39,7 +39,7 @@ fn specks_of(found: Findings) -> List<(F64, F64)> {
 
 pub fn Curve.draw(self, pen: Pen, width: F64, height: F64) {
   limit = plot.limit_for(@means + [@pull, @reach, 6.0], 4.0)
-  frame = Plot { width, height, x_limit: 90.0, y_low: -limit, y_high: limit }
+  frame = Plot { width, height, x_limit: 90.0, y_low: -limit, y_high: limit, margin: 16.0 }
 
   draw_reach_of_chance(pen, frame, @reach)
   draw_axes(pen, frame)
@@ -67,10 +67,13 @@ fn draw_specks(pen: Pen, frame: Plot, specks: [(F64, F64)]) {
 fn draw_axes(pen: Pen, frame: Plot) {
   frame.draw_degree_lines(pen)
   frame.label_degrees(pen, [-60.0, -30.0, 0.0, 30.0, 60.0])
-  for side in [-1.0, 1.0] {
-    plot.label(pen, "toward", frame.x(side * 83.0), frame.y(side * frame.y_high * 0.88))
-    plot.label(pen, "away", frame.x(side * 83.0), frame.y(-side * frame.y_high * 0.88))
-  }
+
+  // These go in the margins, where no speck can land.
+  (above, below) = (frame.y(frame.y_high) - 14.0, frame.y(frame.y_low) + 14.0)
+  plot.label(pen, "away", frame.x(-90.0), above, align: :left)
+  plot.label(pen, "toward", frame.x(90.0), above, align: :right)
+  plot.label(pen, "toward", frame.x(-90.0), below, align: :left)
+  plot.label(pen, "away", frame.x(90.0), below, align: :right)
 }
 
 fn draw_reach_of_chance(pen: Pen, frame: Plot, reach: F64) {

@@ -12,15 +12,16 @@ const right = 16.0
 const top = 12.0
 const bottom = 26.0
 
-// Values run from -x_limit to x_limit across, and from y_low to y_high upward.
-pub data Plot { width: F64, height: F64, x_limit: F64, y_low: F64, y_high: F64 }
+// Values run from -x_limit to x_limit across, and from y_low to y_high upward. `margin` is extra
+// room above and below them.
+pub data Plot { width: F64, height: F64, x_limit: F64, y_low: F64, y_high: F64, margin: F64 = 0.0 }
 
 pub fn Plot.x(self, value: F64) -> F64 {
   left + (value / @x_limit + 1.0) / 2.0 * (@width - left - right)
 }
 
 pub fn Plot.y(self, value: F64) -> F64 {
-  top + (@y_high - value) / (@y_high - @y_low) * (@height - top - bottom)
+  top + @margin + (@y_high - value) / (@y_high - @y_low) * (@height - top - bottom - 2.0 * @margin)
 }
 
 // A multiple of `unit` that's beyond all the values, on either side of zero.

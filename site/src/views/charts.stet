@@ -7,7 +7,7 @@ import ../rules/findings { Findings }
 import ../rules/pooled { Pooled }
 
 pub table Kind | height: F64 | up: Str                               | across: Str {
-  curve        | 290.0       | "How far clockwise the answer leaned" | "How far clockwise the feather before lay"
+  curve        | 322.0       | "How far clockwise the answer leaned" | "How far clockwise the feather before lay"
   steps        | 180.0       | "A bead for each use"                 | "The step, clockwise"
   habit        | 180.0       | "How far clockwise the answer missed" | "Where the feather’s tip pointed"
   shuffles     | 180.0       | "How many shuffles"                   | "Pull toward the feather before"

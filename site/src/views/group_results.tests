@@ -199,3 +199,26 @@ test "a hundred players each have a drop in a picture that fits a phone" {
     expect tab.color_at(css("#pulls"), x, 32.8 + 5.6 * F64(row)).r > 160
   }
 }
+
+test "even a crowd of specks stays clear of the curve's labels" {
+  set_time_limit(180s)
+  tab = cleared(List.filled_by(30, at => file("{at}", Robot { wobble: 20.0 }, 3, at)))
+  tab.resize(360, 640)
+  right = tab.bounding_box(css("#curve")).width - 16.0
+
+  // Specks reach the frame's edges, at 28 and 280. A blank row parts them from the labels' letters.
+  for (edge, outward) in [(28.0, -1.0), (280.0, 1.0)] {
+    for corner in [38.0, right - 42.0] {
+      ink = [0.0, 5.0, 14.0].map(beyond => {
+        List
+          .filled_by(
+            42,
+            x => tab.color_at(css("#curve"), corner + F64(x), edge + outward * beyond).a,
+          )
+          .any(alpha => alpha > 60)
+      })
+
+      expect ink == [true, false, true]
+    }
+  }
+}
