@@ -14,7 +14,7 @@ import ./views/roster { Roster }
 import ./views/woods { Woods }
 
 // Nobody loses their answers without being asked. Any other write is a save, which goes by way of
-// `Study.update`, and a game is only ever made from what's saved.
+// `Study.update` or the group's own rules, and a game is only ever made from what's saved.
 claim before play.start_over() { dialog.confirm returned true }
 
 claim never uses Storage.set except [
@@ -29,6 +29,8 @@ claim before Storage.set(_, _, _) {
   Study.update called or Group.add called or Group.remove called or dialog.confirm returned true
 }
 
+claim never uses Group.add except [gathering.offer]
+claim never uses Group.remove except [gathering.remove]
 claim never uses Game.new except [play.saved_game]
 
 // Nor is a group emptied without asking.

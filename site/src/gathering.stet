@@ -55,6 +55,9 @@ pub fn add_own_rounds(name: Name) {
 }
 
 fn offer(player: Player) -> Outcome {
+  claim never uses play.save
+  claim never uses play.start_over
+
   @saved.read_again()
   admission = @saved.change(newest => newest.add(player))
   if admission is :added | :replaced(_) { hide_results() }
@@ -62,12 +65,18 @@ fn offer(player: Player) -> Outcome {
 }
 
 pub fn remove(player: Player) {
+  claim never uses play.save
+  claim never uses play.start_over
+
   @saved.change(newest => newest.remove(player))
   @reports = []
   hide_results()
 }
 
 pub fn empty() {
+  claim never uses play.save
+  claim never uses play.start_over
+
   @saved.set(Group())
   @reports = []
   hide_results()

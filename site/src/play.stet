@@ -58,8 +58,6 @@ fn catch_up() {
 }
 
 fn save() {
-  claim before Storage.set(_, _, _) { Study.update called }
-
   study = @game.study
   if study != @saved.value { @saved.change(newest => newest.update(study)) }
 }

@@ -83,8 +83,7 @@ pub fn flaw_reason(flaw: Flaw) -> Text {
     :no_rounds => "It has no rounds."
     :too_many_rounds => "It has more than {most_rounds} rounds."
     :unbalanced(round) => "Round {round} doesn’t take the planned steps between its feathers."
-    :not_whole(round, answers) =>
-      "Round {round} has {answers.with_noun("answer", "answers")}, and a whole round has {feathers_in_round}."
+    :not_whole(round, answers) => "Round {round} has {answers.with_noun("answer", "answers")}, and a whole round has {feathers_in_round}."
     :repeated_round => "It has the same round twice."
   }
 }

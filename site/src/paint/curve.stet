@@ -11,7 +11,13 @@ import ./plot { Plot }
 const most_plain_specks = 108
 
 // `means` has the average lean at each planned step, and `specks` each answer's gap and lean.
-pub data Curve { pull: F64, reach: F64, stands_out: Bool, means: List<F64>, specks: List<(F64, F64)> }
+pub data Curve {
+  pull: F64,
+  reach: F64,
+  stands_out: Bool,
+  means: List<F64>,
+  specks: List<(F64, F64)>,
+}
 
 pub fn of_player(found: Findings) -> Curve {
   Curve {

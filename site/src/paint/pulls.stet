@@ -54,7 +54,13 @@ pub fn Pulls.draw(self, pen: Pen, width: F64, picked: Int) {
 
   x = scale.x(@group).round()
   line(pen, (x, top - 8.0), (x, @height() - bottom), plot.honey, 2.0)
-  plot.label(pen, "the group {pull_text(@group)}", x.clamp(56.0, width - 56.0), 10.0, color: plot.honey)
+  plot.label(
+    pen,
+    "the group {pull_text(@group)}",
+    x.clamp(56.0, width - 56.0),
+    10.0,
+    color: plot.honey,
+  )
   @mark_picked(pen, scale, picked)
 }
 

@@ -3,6 +3,7 @@ import ./chance { Contest, Verdict }
 import ./findings { Findings }
 import ./group { Group }
 import ./player { Player }
+import ./round
 import ./sequence { planned_steps }
 import ./tilt { Turn }
 
@@ -13,6 +14,7 @@ pub const looks = 1
 
 pub type Member { pub readonly player: Player, pub readonly found: Findings }
   // The habit that's removed and the leans that are shuffled are this player's alone.
+  claim @found.contest.shuffled.size == 999
   claim @found.answers == @player.rounds.flat_map(round => round.answers())
 
 pub type Pooled { pub readonly members: List<Member>, contest: Contest }
@@ -50,6 +52,12 @@ fn measure_one(player: Player, stream: Int) -> Member {
   }
 
   answers = player.rounds.flat_map(round => round.answers())
+  prove every gap in planned_steps {
+    answers.count(answer => answer.gap() == gap) == 3 * player.rounds.size
+  } by {
+    round.gaps_are_balanced(player.rounds, gap)
+  }
+
   Member { player, found: Findings(answers, player.rounds.size, stream: stream) }
 }
 
