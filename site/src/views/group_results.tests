@@ -222,3 +222,8 @@ test "even a crowd of specks stays clear of the curve's labels" {
     }
   }
 }
+
+test "pressing things at random in a group breaks nothing" {
+  set_time_limit(180s)
+  expect cleared([ann(), ben(), file("Cal", Robot {}, 2, 3)]).run_random_steps(40) succeeds
+}

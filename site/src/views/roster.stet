@@ -17,6 +17,11 @@ pub view MeasureGroup(...button) {
 }
 
 pub view Roster() {
+  // A look at a group whose files are still going in would be a look wasted.
+  live can_clear = gathering.players.size >= fewest_players
+    and gathering.results is none
+    and not gathering.add_files.running
+
   <article class="results group">
     <div class="halves">
       <header>
@@ -53,11 +58,7 @@ pub view Roster() {
           " Each further look at the results is another chance of a fluke."
         </p>
         <div class="row">
-          <button
-            class="primary"
-            disabled={gathering.players.size < fewest_players or gathering.results is not none}
-            on.click={gathering.clear_amber()}
-          >
+          <button class="primary" disabled={not @can_clear} on.click={gathering.clear_amber()}>
             "Clear the group’s amber"
           </button>
           <button disabled={gathering.players.is_empty()} on.click={ask_to_empty()}>

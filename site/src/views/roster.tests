@@ -31,6 +31,8 @@ test "a file that's saved in one browser can be chosen in another" {
   tab.type("Add files", "ann.json")
   expect listed(tab) == ["Ann 1"] and reports(tab) == ["1 player went in."]
   expect tab.is_disabled("Clear the group’s amber") and tab.is_visible("Gather everyone first.")
+  tab.type("Add files", "ann.json")
+  expect reports(tab) == ["ann.json is already in, as Ann."]
 }
 
 test "the first screen, the pause and the results each open the group, and Back returns there" {
