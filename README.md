@@ -59,8 +59,19 @@ The proofs are about calls that return, and those about the whole page assume th
 
 **Keeping answers**
 - Beginning, continuing, practicing, pausing, aiming, sealing and the passing of time all keep every earlier answer with its own feather, and only sealing adds one.
-- "Start over" runs only after the player has confirmed it. The only other write to storage is a save, which first looks for other tabs' saves, and goes through an update that takes the new study exactly when it has every saved answer, each with its own feather. That the update's result is what gets written, and that each answer is saved, are only tested.
-- The page's code makes no use of the network.
+- "Start over" runs only after the player has confirmed it. Apart from the group's, the only other write to storage is a save, which first looks for other tabs' saves, and goes through an update that takes the new study exactly when it has every saved answer, each with its own feather. That the update's result is what gets written, and that each answer is saved, are only tested.
+- The page's code makes no use of the network, and only one function downloads anything. That it runs only when the player asks is only tested.
+
+**Gathering a group**
+- Every group, even one that's read back from storage, has at most 100 players. Each has a name of 1 to 30 characters and one to three whole, balanced rounds, and no round comes twice.
+- A file is written with just the name and rounds that it's given. If a file is taken, so are all its answers, each with its own feather. That a good file is taken, and the reason for refusing a bad one, are only tested.
+- A player is added, replaces another, is already in or is refused exactly as rule 9 and the limit of 100 say. Adding never loses or alters an answer that's in the group, and removing takes out just the player with that first round.
+- The group is emptied only after that's been confirmed. Adding, removing and emptying never save the study or start it over. That they write only under the group's own key, and that "Start over" leaves it alone, are only tested.
+
+**Measuring a group**
+- There are results exactly when there are two players or more, and each player counts once. Each is scored and shuffled as under "The verdict", from all of their own answers and nobody else's.
+- The group's score is the sum of the players', and so is that of each of its 999 shuffles. No two players use the same stream of random numbers. That the streams are unrelated is only tested.
+- An effect is claimed exactly when the score isn't zero and at most 19 shuffles match it, and never in a direction that no player leans.
 
 ## What's only tested
 
@@ -68,14 +79,17 @@ Besides what's named above:
 
 - Fitting the habit, and the size of the pull. These use floating point. They're tested on made-up players whose pull and habit are known, and against a plain least-squares fit on generated answers.
 - How often luck fools the page. For each of ten kinds of habit, eight of which the fit doesn't match, at most 5% of 2,000 made-up players with no pull may be told of one in three rounds. The same goes for 5,000 players whose misses follow a wave around the circle of tilts, for each number of crests from one to eight.
-- That the page shows the findings of the player's own study, all else that's drawn and said, and the pointer and keys. Page tests play a whole round, and read back the words and the pixels of the feathers, ghosts and charts. They also try stalled frames, full or damaged storage, and tabs that miss each other's saves. A script kills a real Chromium in the middle of a round.
+- The size of a group's pull and its count of shuffles, which are tested against one plain fit with a habit for each player, and against plain shuffles. Tests also check that names and the order of adding change no figure.
+- How often luck fools a group. At most 5% may be told of a pull, of 1,000 groups each of 2, 10 and 30 players with mixed habits, and of 4,000 groups of 100 who share the worst habit that was found. That's a wave with eight crests, a little of which gets past the fit and adds up. It fooled 4.0% of 30,000 such groups, where the shuffles alone would allow 2%, so a larger limit than 100 would need a better fit.
+- That a group's results stay hidden until they're asked for, and take three seconds at most. A script times a full group in a real Chromium, where it took 0.6 seconds.
+- That the page shows the findings of the player's own study or group, all else that's drawn and said, and the pointer and keys. Page tests play a whole round, and read back the words and the pixels of the feathers, ghosts and charts. They also try stalled frames, full or damaged storage, and tabs that miss each other's saves. A script kills a real Chromium in the middle of a round.
 
-After every event in those tests, the game's study has to be the one that's being saved.
+After every event in those tests, the game's study has to be the one that's being saved, and a group's results have to be those of the players who are listed.
 
-What's read from storage is checked against the rules for sequences and rounds as the page runs.
+What's read from storage is checked against the rules for sequences, rounds and groups as the page runs.
 
 ## The code
 
-In site/src, rules/ has the experiment, with no vars or views, and paint/ draws on the canvases. play.stet holds the state, wording.stet puts numbers into words, and views/ has the markup.
+In site/src, rules/ has the experiment, with no vars or views, and paint/ draws on the canvases. play.stet holds the game's state and gathering.stet the group's, wording.stet puts numbers into words, and views/ has the markup.
 
-The page uses Stet's look, dialog, tabs, icons and data table. It leaves out widgets/shortcuts, since its keys work one dial and a held key has to repeat for turning but not for sealing. It leaves out widgets/tooltips, since a drop's story has to show on a touch screen too.
+The page uses Stet's look, dialog, tabs, icons, uploads and data table. It leaves out widgets/shortcuts, since its keys work one dial and a held key has to repeat for turning but not for sealing. It leaves out widgets/tooltips, since a drop's story has to show on a touch screen too. It leaves out widgets/toasts, since a file's refusal has to stay until it's dealt with, and widgets/combobox, since a plain list of players shows each one's pull without any typing.
