@@ -80,7 +80,7 @@ Besides what's named above:
 - Fitting the habit, and the size of the pull. These use floating point. They're tested on made-up players whose pull and habit are known, and against a plain least-squares fit on generated answers.
 - How often luck fools the page. For each of ten kinds of habit, eight of which the fit doesn't match, at most 5% of 2,000 made-up players with no pull may be told of one in three rounds. The same goes for 5,000 players whose misses follow a wave around the circle of tilts, for each number of crests from one to eight.
 - The size of a group's pull and its count of shuffles, which are tested against one plain fit with a habit for each player, and against plain shuffles. Tests also check that names and the order of adding change no figure.
-- How often luck fools a group. At most 5% may be told of a pull, of 1,000 groups each of 2, 10 and 30 players with mixed habits, and of 4,000 groups of 100 who share the worst habit that was found. That's a wave with eight crests, a little of which gets past the fit and adds up. It fooled 4.0% of 30,000 such groups, where the shuffles alone would allow 2%, so a larger limit than 100 would need a better fit.
+- How often luck fools a group. At most 5% may be told of a pull, of 1,000 groups each of 2, 10 and 30 players with mixed habits, and of 4,000 groups of 100 who share the worst habit that was found. That's a wave with eight crests, a little of which gets past the fit and adds up. It fooled 4.0% of 30,000 such groups, where the shuffles alone would allow 2%, so a limit much above 100 would need a better fit.
 - That a group's results stay hidden until they're asked for, and take three seconds at most. A script times a full group in a real Chromium, where it took 0.6 seconds.
 - That the page shows the findings of the player's own study or group, all else that's drawn and said, and the pointer and keys. Page tests play a whole round, and read back the words and the pixels of the feathers, ghosts and charts. They also try stalled frames, full or damaged storage, and tabs that miss each other's saves. A script kills a real Chromium in the middle of a round.
 

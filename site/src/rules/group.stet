@@ -19,6 +19,10 @@ pub type Admission = added | replaced(Name) | already_in(Name) | overlaps(Name) 
 
 // Rounds with the same feathers in the same order are the same round, whatever their answers.
 fn share_a_round(one: Player, other: Player) -> Bool {
+  claim result == any mine in one.rounds {
+    any theirs in other.rounds { mine.sequence.tilts == theirs.sequence.tilts }
+  }
+
   one.rounds.any(mine => other.rounds.any(theirs => mine.sequence == theirs.sequence))
 }
 

@@ -41,6 +41,10 @@ pub fn name_from(typed: Str) -> Name? {
 }
 
 fn has_repeat(rounds: [Round]) -> Bool {
+  claim (not result) == every i in 0..rounds.size {
+    every j in 0..i { rounds[j].sequence.tilts != rounds[i].sequence.tilts }
+  }
+
   any later in 0..rounds.size {
     any earlier in 0..later { rounds[earlier].sequence == rounds[later].sequence }
   }
