@@ -2,7 +2,7 @@
 
 A feather lands on a branch, and cloudy resin hides it. You turn a needle to the tilt that you remember, and the next one falls. After 37 feathers the amber clears, showing each true feather beside its remembered ghost, and whether your answers leaned toward the feather before or away from it.
 
-Drag the needle or use the arrow keys, with Shift for single degrees. Space or Enter seals an answer, and Escape pauses. You can try a practice feather first, or look at a made-up player's results. Answers are saved in the browser, and leave it only in a file that you ask for.
+Drag the needle or use the arrow keys, with Shift for single degrees. Space or Enter seals an answer, and Escape pauses. If you blinked, press M or "I missed it" for another go at that feather. You can try a practice feather first, or look at a made-up player's results. Answers are saved in the browser, and leave it only in a file that you ask for.
 
 One round often can't tell a pull of a few degrees from luck, and the page then says so. You can play up to three, which are measured together.
 
@@ -14,6 +14,10 @@ A class or some friends can do much better by pooling their answers. Each choose
     stet release        # writes the site to site/dist
 
 It's written in Stet, whose pages are experimental. It has been tried only in Chromium, and only by simulated players.
+
+## Open question
+
+**Should a missed feather fall again at once, even in the middle of a round?** There it comes after a warm-up (rule 15), which costs the player one more turn. Falling at once, it would follow itself for anyone who had glimpsed it, and still be scored against the feather before. Allowing that means giving up the rule that a measured feather falls only when the one before it has just been sealed.
 
 ## The rules
 
@@ -35,6 +39,12 @@ It's written in Stet, whose pages are experimental. It has been tried only in Ch
 11. **A group's results show only when they're asked for,** and need two players. A change to the group hides them again, even one from another tab, and so does leaving it.
 12. **Each player is measured apart, and the scores are added.** Each one's habit is removed as in rule 2. The group's pull weighs every measured answer alike. The same players give the same figures, whatever their names or the order of adding, and a full group takes three seconds at most.
 13. **A group's effect has to beat shuffles that keep each answer with its player.** Each of 999 shuffles reorders every player's leans among that player's own steps. An effect is claimed only if the score isn't zero and at most 19 lean as hard, in either direction. At one look, at most 5% of groups with no pull are told of one, however their habits differ.
+
+### Missing a feather
+
+14. **A missed feather gets another go.** "I missed it" and M work only while the needle can be turned, for any feather, and as often as they're needed. M may be capital or small, does nothing with Ctrl, Alt or Meta, and counts once however long it's held. The feather falls again at the same tilt, under the same heading and for the usual time, with its needle at a fresh random tilt. A drag ends, and Space then seals, wherever the focus was.
+15. **A miss doesn't break the chain either.** A practice feather, a warm-up and a round's first feather fall again at once. Any other is measured against the one before it, so that one falls first as a warm-up, as in rule 4.
+16. **A miss leaves no trace.** It never records an answer, and never loses or changes one that's sealed. However many are missed, a finished round has exactly one answer for each of its 37 feathers. The answer that's finally sealed counts like any other, and nothing marks it in the results or in a file.
 
 ## What's proved
 
