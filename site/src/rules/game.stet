@@ -14,6 +14,7 @@ pub type Scene = resting | playing(Trial) | reviewing(Trial)
 
 pub type Game { pub readonly study: Study, pub readonly scene: Scene = :resting }
   claim if @scene is :playing(trial) and trial.purpose == :recorded { is_in_order(trial, @study) }
+  claim if @scene is :playing(trial) { trial.elapsed_ms <= Beat.aiming.ends }
   claim if @scene is :reviewing(trial) { trial.purpose == :practice }
   claim if @scene is :playing(trial) and trial.purpose == :reminder {
     @study.current is some(round) and round.last_answered() == trial.feather
@@ -28,9 +29,14 @@ pub type Game { pub readonly study: Study, pub readonly scene: Scene = :resting 
         or old @scene is :playing(before) and trial == Trial { ..before, needle: trial.needle }
     }
   }
-  // Only sealing one feather lets a measured one fall, so no break can come between the two.
+  // Only sealing one feather lets a measured one fall, or fall again, so neither a break nor a
+  // missed turn can come between the two.
   claim every method except [seal] {
-    if @is_measuring() { old @is_measuring() }
+    if @is_measuring() and @scene is :playing(trial) {
+      old @is_measuring()
+        and old @scene is :playing(before)
+        and trial.elapsed_ms >= before.elapsed_ms
+    }
   }
 
 // A round's first feather is recorded, but isn't measured.
@@ -85,6 +91,10 @@ pub fn Game.play(edit self, sequence: Sequence, needle: Tilt) {
 
   @scene = :resting
   @study.begin_round(sequence)
+  @resume(needle)
+}
+
+fn Game.resume(edit self, needle: Tilt) {
   round = @study.current else return
   @scene = :playing(match round.last_answered() {
     some(feather) => Trial { purpose: :reminder, feather, needle }
@@ -127,6 +137,31 @@ pub fn Game.aim(edit self, needle: Tilt) {
 
   if not @is_aiming() { return }
   if edit @scene is :playing(trial) { trial.needle = needle }
+}
+
+// Gives the player another go at a feather that they missed.
+pub fn Game.retry(edit self, needle: Tilt) {
+  claim identical(@study, old @study)
+  claim if not old @is_aiming() { identical(self, old self) }
+
+  // A measured feather has to follow the one before it, and not itself, so that one falls first.
+  claim if old @is_aiming() and old @scene is :playing(missed) {
+    @scene is :playing(next)
+      and next.elapsed_ms == 0
+      and next.needle == needle
+      and if old @is_measuring() {
+        next.purpose == :reminder and missed.follows == next.feather
+      } else {
+        next.purpose == missed.purpose and next.feather == missed.feather
+      }
+  }
+
+  if not @is_aiming() { return }
+  if @scene is :playing(trial) and trial.purpose == :practice {
+    @practice(trial.feather, needle)
+  } else {
+    @resume(needle)
+  }
 }
 
 // Takes the needle as the answer, and lets the next feather fall.

@@ -71,7 +71,39 @@ test "a practice feather is reviewed, and isn't recorded" {
   expect game.study == Study()
 }
 
-type Step = play | practice | pause | reload | wait(u8) | press(Tilt) | answer(Tilt) | ten_answers
+fn miss(edit game: Game) {
+  pass_time(edit game, 2600)
+  game.retry(0)
+}
+
+test "however many feathers are missed, the round ends with one answer for each" {
+  var game = started()
+  tilts = sequence_of(1).tilts
+  for i, feather in tilts {
+    for _ in 0..=i % 3 {
+      miss(edit game)
+      expect on_show(game) == tilts[max(i - 1, 0)] and recorded(game) == tilts[..i]
+    }
+
+    if i > 0 { answer(edit game, 99) }
+    expect on_show(game) == feather
+    answer(edit game, feather)
+  }
+
+  expect game.scene == :resting and game.study.finished[0].needles == tilts
+}
+
+type Step =
+  | play
+  | practice
+  | pause
+  | reload
+  | retry
+  | miss
+  | wait(u8)
+  | press(Tilt)
+  | answer(Tilt)
+  | ten_answers
 
 // What a person who watched the screen would have written down.
 data Notebook { last_sealed: Tilt? = none, answers: List<Answer> = [] }
@@ -79,7 +111,7 @@ data Notebook { last_sealed: Tilt? = none, answers: List<Answer> = [] }
 fn press(edit game: Game, edit notes: Notebook, needle: Tilt) {
   if game.scene is :playing(trial) and trial.elapsed_ms >= 2600 {
     if trial.purpose == :recorded and recorded(game).size > 0 {
-      previous = notes.last_sealed else panic("a measured feather came straight after a break")
+      previous = notes.last_sealed else panic("a measured feather followed a break or a miss")
       notes.answers.push(Answer { previous, feather: trial.feather, needle })
     }
 
@@ -88,6 +120,11 @@ fn press(edit game: Game, edit notes: Notebook, needle: Tilt) {
 
   game.aim(needle)
   game.seal(0)
+}
+
+fn retry(edit game: Game, edit notes: Notebook) {
+  if game.scene is :playing(trial) and trial.elapsed_ms >= 2600 { notes.last_sealed = none }
+  game.retry(0)
 }
 
 test "whatever the player does, what's measured is what they saw and answered" (steps: List<Step>) {
@@ -99,6 +136,11 @@ test "whatever the player does, what's measured is what they saw and answered" (
       :practice => game.practice(30, 0)
       :pause => game.pause()
       :reload => game = Game(json.decode<Study>(json.encode(game.study)))
+      :retry => retry(edit game, edit notes)
+      :miss => {
+        pass_time(edit game, 2600)
+        retry(edit game, edit notes)
+      }
       :wait(ms) => game.advance(ms)
       :press(needle) => press(edit game, edit notes, needle)
       :answer(needle) => {
