@@ -70,6 +70,8 @@ main { --knot-y: 43dvh; --knot-radius: min(37vw, 21dvh); }
 }
 .caption > * { flex: none; margin: 0; }
 .caption .row { justify-content: center; }
+/* These are far enough apart that a thumb won't hit the wrong one, even when they wrap. */
+.choices { gap: 1.5rem 2rem; }
 .prompt { color: var(--cream); font: clamp(1.2rem, 3.3vmin, 1.6rem) / 1.2 var(--font-heading); }
 .keys { font-size: 0.85rem; }
 .warning { color: var(--honey); }

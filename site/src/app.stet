@@ -42,8 +42,9 @@ claim before play.save() { play.catch_up called }
 // Every round that's played is dealt afresh.
 claim before Game.play(_, sequence, _) { play.fresh_sequence returned sequence }
 
-// A measured feather's needle starts anywhere at all, so that it hints at no answer.
+// A measured or a missed feather's needle starts anywhere at all, so that it hints at no answer.
 claim before Game.seal(_, needle) { Random.below(360) returned needle }
+claim before Game.retry(_, needle) { Random.below(360) returned needle }
 
 // The answers leave the browser only in the file that "Save my answers" downloads.
 claim never uses network

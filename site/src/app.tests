@@ -1,5 +1,6 @@
-import test_tabs { css, open_tab }
+import test_tabs { css, open_tab, wait }
 import ./fixtures { drawn_misses, open_saved, round_text, study_text }
+import ./player { open_page }
 
 with test_tabs
 
@@ -27,6 +28,29 @@ test "so do the pause's, in a second round" {
   expect tab.count(css("button")) == 4
   for box in tab.bounding_boxes(css("button")) {
     expect box.y + box.height <= F64(height) and box.x + box.width <= F64(width)
+  }
+}
+
+test "a turn's two buttons fit a small phone, apart from each other and from the amber" {
+  (width, height) = each((320, 568), (568, 320))
+  tab = open_page()
+  tab.resize(width, height)
+  tab.click("Begin")
+
+  // The prompt above them grows when the needle comes.
+  for time in [1s, 3s] {
+    wait(time)
+    (seal, missed) = (tab.bounding_box("Seal it"), tab.bounding_box("I missed it"))
+    (dial, caption) = (tab.bounding_box("Needle"), tab.bounding_box(css(".caption")))
+    for box in [seal, missed] {
+      expect box.x >= 0.0 and box.x + box.width <= F64(width)
+      expect 0.0 <= caption.y <= box.y and box.height >= 44.0
+      expect box.y + box.height <= caption.y + caption.height <= F64(height)
+      expect not box.overlaps(dial)
+    }
+
+    expect max(missed.x - seal.x - seal.width, missed.y - seal.y - seal.height) >= 24.0
+    expect not caption.overlaps(tab.bounding_box("Pause"))
   }
 }
 

@@ -100,6 +100,8 @@ pub fn nudge(degrees: Turn) {
   if @trial is some(trial) { aim(turned(trial.needle, degrees)) }
 }
 
+pub fn retry() { @game.retry(any_tilt()) }
+
 pub fn seal() {
   catch_up()
   @game.seal(any_tilt())

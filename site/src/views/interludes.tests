@@ -34,6 +34,20 @@ test "a practice feather shows its ghost and the size of the miss, and isn't sav
   expect heading(tab) == "Feather 1 of 37"
 }
 
+test "a missed practice feather falls again, and is reviewed only once it's sealed" {
+  tab = open_page()
+  tab.set_frame_rate(10)
+  tab.click("Try one first")
+  wait(1400ms)
+  tilt = seen_tilt(tab)
+  wait_for_needle(tab)
+  tab.press("m")
+  wait(1300ms)
+  expect heading(tab) == "A practice feather" and seen_tilt(tab) == tilt
+  answer(tab, tilt + 5)
+  expect heading(tab) == "5° off" and tab.stored(:unsent, "study") is none
+}
+
 test "holding the key that sealed a practice feather doesn't skip its review" {
   key = each("enter", "space")
   tab = open_page()

@@ -43,6 +43,12 @@ test "nor does canceling" {
   expect tab.downloads().is_empty() and tab.count(role(:dialog)) == 0
 }
 
+test "M can be typed in a name" {
+  tab = paused_in_second_round()
+  for key in ["shift+M", "u", "m"] { tab.press(key) }
+  expect tab.value("Your name") == "Mum"
+}
+
 test "the example can't be saved" {
   tab = open_page()
   tab.click("See an example")

@@ -27,21 +27,30 @@ pub view Playing(trial: Trial) {
     <p class="prompt" role="status">
       if @is_aiming { "Turn the needle to the feather’s tilt" } else { "Watch the feather" }
     </p>
-    <button
-      class="primary"
-      disabled={not @is_aiming}
-      on.click={
-        play.seal()
-        Window.focus("dial")
-      }
-    >
-      "Seal it"
-    </button>
+    <div class="row choices">
+      <button
+        class="primary"
+        disabled={not @is_aiming}
+        on.click={
+          play.seal()
+          Window.focus("dial")
+        }
+      >
+        "Seal it"
+      </button>
+      <button disabled={not @is_aiming} on.click={own_up()}>"I missed it"</button>
+    </div>
     <p class="keys">
       "Drag, or turn with " <kbd>"←"</kbd> " " <kbd>"→"</kbd> " (" <kbd>"Shift"</kbd> " for fine). "
-      <kbd>"Space"</kbd> " seals."
+      <kbd>"Space"</kbd> " seals. Press " <kbd>"M"</kbd> " if you missed it."
     </p>
   </div>
+}
+
+// Space has to seal afterward, so the focus can't stay on a button.
+fn own_up() {
+  play.retry()
+  Window.focus("dial")
 }
 
 view Dial(needle: Tilt, is_aiming: Bool) {
@@ -53,7 +62,7 @@ view Dial(needle: Tilt, is_aiming: Bool) {
   }
 
   // A drag that outlasted its turn would snap the next needle to the last answer, like a pull.
-  task let_go_once_sealed {
+  task let_go_between_turns {
     run while not is_aiming
 
     @holder = none
@@ -102,6 +111,7 @@ pub fn press_key(event: KeyEvent) {
     "ArrowRight" | "ArrowUp" => play.nudge(stride)
     "ArrowLeft" | "ArrowDown" => play.nudge(-stride)
     " " | "Enter" if not is_on_button() => play.seal()
+    "m" | "M" if play.game.is_aiming() and not event.repeat => own_up()
     "Escape" => play.pause()
     else => return
   }

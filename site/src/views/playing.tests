@@ -1,4 +1,5 @@
-import test_tabs { BrowserTab, wait }
+import test_tabs { BrowserTab, css, wait }
+import ../fixtures
 import ../player {
   color_on_knot, heading, needle_of, on_dial, open_page, point_toward, wait_for_needle,
 }
@@ -96,10 +97,12 @@ test "however a turn ends, the next needle follows only a press that came after 
   grip = each(Grip.all)
   tab = aiming()
   grip.press(tab, 30)
-  match each(0..4) {
+  match each(0..6) {
     0 => tab.press("space")
     1 => tab.press("enter")
     2 => tab.press_in("Seal it", "enter")
+    3 => tab.press("m")
+    4 => tab.press_in("I missed it", "enter")
     else => {
       tab.press("escape")
       tab.press("enter")
@@ -133,4 +136,59 @@ test "the keys still work after the button has been used" {
   wait_for_needle(tab)
   tab.press("space")
   expect heading(tab) == "Feather 3 of 37"
+}
+
+test "the line of keys mentions M" {
+  expect aiming().texts(css(".keys"))
+    == ["Drag, or turn with ← → (Shift for fine). Space seals. Press M if you missed it."]
+}
+
+test "Space seals after M, whichever button had the focus" {
+  tab = aiming()
+  tab.press_in(each("Pause", "Seal it", "I missed it"), "m")
+  expect tab.is_disabled("Seal it")
+  wait_for_needle(tab)
+  tab.press("space")
+  expect heading(tab) == "Feather 2 of 37"
+}
+
+test "a feather can't be missed while it's falling, lying, flooding or hidden" {
+  tab = open_page()
+  tab.set_frame_rate(20)
+  tab.click("Begin")
+  start = needle_of(tab)
+  for time in [900ms, 400ms, 350ms, 750ms] {
+    wait(time)
+    expect tab.is_disabled("I missed it")
+    tab.press_in("Pause", "m")
+  }
+
+  wait(400ms)
+  expect tab.is_enabled("I missed it") and needle_of(tab) == start and tab.is_focused("Pause")
+}
+
+test "M does nothing with Ctrl, Alt or Meta" {
+  tab = aiming()
+  start = needle_of(tab)
+  tab.press(each("ctrl+m", "alt+m", "meta+m"))
+  expect tab.is_enabled("Seal it") and needle_of(tab) == start
+}
+
+test "nor on the first screen, the pause or the results" {
+  paused = `{"current":` + fixtures.round_text(fixtures.drawn_misses[..5]) + `}`
+  tab = fixtures.open_saved(each("\{}", paused, fixtures.study_text([fixtures.drawn_misses])))
+  (screen, study) = (tab.screen(), player.saved_study(tab))
+  tab.press("m")
+  expect tab.screen() == screen and player.saved_study(tab) == study
+}
+
+test "holding M for ten seconds counts as one press" {
+  tab = aiming()
+  tab.key_down("m")
+  start = needle_of(tab)
+  for half_seconds in 1..=20 {
+    wait(500ms)
+    tab.key_repeat("m")
+    expect tab.is_enabled("Seal it") == (half_seconds > 5) and needle_of(tab) == start
+  }
 }
