@@ -43,8 +43,8 @@ It's written in Stet, whose pages are experimental. It has been tried only in Ch
 ### Missing a feather
 
 14. **A missed feather gets another go.** "I missed it" and M work only while the needle can be turned, for any feather, and as often as they're needed. M may be capital or small, does nothing with Ctrl, Alt or Meta, and counts once however long it's held. The feather falls again at the same tilt, under the same heading and for the usual time, with its needle at a fresh random tilt. A drag ends, and Space then seals, wherever the focus was.
-15. **A miss doesn't break the chain either.** A practice feather, a warm-up and a round's first feather fall again at once. Any other is measured against the one before it, so that one falls first as a warm-up, as in rule 4.
-16. **A miss leaves no trace.** It never records an answer, and never loses or changes one that's sealed. However many are missed, a finished round has exactly one answer for each of its 37 feathers. The answer that's finally sealed counts like any other, and nothing marks it in the results or in a file.
+15. **Missing one doesn't break the chain.** A practice feather, a warm-up and a round's first feather fall again at once. Any other is measured against the one before it, so that one falls first as a warm-up, as in rule 4.
+16. **Saying so leaves no trace.** It never records an answer, and never loses or changes one that's sealed. However many are missed, a finished round has exactly one answer for each of its 37 feathers. The answer that's finally sealed counts like any other, and nothing marks it in the results or in a file.
 
 ## What's proved
 
@@ -62,13 +62,15 @@ The proofs are about calls that return, and those about the whole page assume th
 - An effect is claimed exactly when the real score isn't zero and no more shuffles match it than rule 3 allows, and never in the direction opposite to that score.
 
 **Playing**
-- A recorded feather is always the next in its sequence. A measured one falls only when the feather that was planned before it has just been sealed, and going on after a break begins with the last one that was answered. That a hidden tab or a reload counts as a break is only tested, and a long wait doesn't count as one.
+- A recorded feather is always the next in its sequence. A measured one falls, or falls again, only when the feather that was planned before it has just been sealed, and going on after a break begins with the last one that was answered. That a hidden tab or a reload counts as a break is only tested, and a long wait doesn't count as one.
 - Each turn starts from its beginning, and no frame, however long, skips any of falling, lying, flooding or being hidden. That the page draws every frame, and counts real time, is only tested.
 - Aiming and sealing do nothing until 2.6 seconds into a turn. Sealing then adds just that needle to the answers, or nothing for a practice or a repeated feather. The next needle starts at a fresh random tilt. That an earlier drag can't move it from there is only tested.
+- Saying that a feather was missed does nothing until 2.6 seconds into a turn. It then starts a new turn with a fresh random needle: the same turn again for a practice, a warm-up or a round's first feather, and otherwise a warm-up with the feather before. That the button and M say so, and that a drag ends, are only tested.
 - During a turn, the stage draws the feather only at its true tilt and only in the first 1.7 seconds, and the needle only from 2.6 seconds. It draws no feather during a pause in a round. That it draws them at all, and what those drawings look like, are only tested.
 
 **Keeping answers**
 - Beginning, continuing, practicing, pausing, aiming, sealing and the passing of time all keep every earlier answer with its own feather, and only sealing adds one.
+- Saying that a feather was missed leaves the study exactly as it was. However many are missed, a finished round has one answer for each of its feathers.
 - "Start over" runs only after the player has confirmed it. Apart from the group's, the only other write to storage is a save, which first looks for other tabs' saves, and goes through an update that takes the new study exactly when it has every saved answer, each with its own feather. That the update's result is what gets written, and that each answer is saved, are only tested.
 - The page's code makes no use of the network, and only one function downloads anything. That it runs only when the player asks is only tested.
 
@@ -102,4 +104,4 @@ What's read from storage is checked against the rules for sequences, rounds and 
 
 In site/src, rules/ has the experiment, with no vars or views, and paint/ draws on the canvases. play.stet holds the game's state and gathering.stet the group's, wording.stet puts numbers into words, and views/ has the markup.
 
-The page uses Stet's look, dialog, tabs, icons, uploads and data table. It leaves out widgets/shortcuts, since its keys work one dial and a held key has to repeat for turning but not for sealing. It leaves out widgets/tooltips, since a drop's story has to show on a touch screen too. It leaves out widgets/toasts, since a file's refusal has to stay until it's dealt with, and widgets/combobox, since a plain list of players shows each one's pull without any typing.
+The page uses Stet's look, dialog, tabs, icons, uploads and data table. It leaves out widgets/shortcuts, since its keys work one dial and a held key has to repeat for turning but not for sealing or for M. It leaves out widgets/tooltips, since a drop's story has to show on a touch screen too. It leaves out widgets/toasts, since a file's refusal has to stay until it's dealt with, and widgets/combobox, since a plain list of players shows each one's pull without any typing.
