@@ -48,42 +48,51 @@ It's written in Stet, whose pages are experimental. It has been tried only in Ch
 
 ## What's proved
 
-The proofs are about calls that return, and those about the whole page assume that Stet's runtime behaves as its model says.
+These limits apply to everything below:
+- The proofs cover the rules' own code, when it runs to its end. That the buttons, keys and pointer reach that code, and that the page shows its answers, are only tested.
+- They cover one tab, and don't show that a change reaches storage or stays there. Saving is only tested, and two tabs that add files at the same time can lose players (see REVIEWS.md).
+- Those about the whole page assume that Stet's runtime behaves as its model says.
 
 **The steps**
-- Every sequence, even one that's read back from storage, uses each planned step three times in each direction, and no other step. That the planned sizes are rule 1's is only tested.
-- Each new round's sequence comes from a call that seeds a generator from the browser's randomness. That the start and the order then come out fair is only tested.
+- Every round uses each planned step three times in each direction, and no other step. A round that's read from storage or a file is checked for this as it's read. That the planned sizes are rule 1's is only tested.
+- Each new round is dealt by code that draws a fresh seed from the browser. That its start and order come out fair is only tested.
 
 **The verdict**
-- The finished rounds are all whole, and there are at most three. Each answer of a round is paired with its own feather and the one before.
-- A study's findings rest on every measured answer of every finished round and on no others, with the allowance for that many rounds. Among those answers, each planned step comes up three times a round in each direction.
-- What's scored is each miss, held to 30°, less the fitted habit at its feather's tilt. A score is the sum of those leans, each times the curve's height at its gap. The fit, the curve's shape and the rounding to thousandths are only tested.
-- There are 999 shuffles, and each is a reordering of the same leans, scored in the same way. That they're well mixed is only tested.
-- An effect is claimed exactly when the real score isn't zero and no more shuffles match it than rule 3 allows, and never in the direction opposite to that score.
+- A verdict rests on one to three whole rounds: all that are finished, and no others. It uses every answer but each round's first, paired with its own feather and the one before.
+- Among those answers, each planned step comes up three times a round in each direction.
+- An answer's *lean* is its miss, held to 30°, less the player's habit at that tilt. The *score* adds up the leans, each times the curve's height at its step. Fitting the habit, the curve's shape and rounding are only tested.
+- Each of the 999 shuffles reorders the same leans, and is scored in the same way. That they're well mixed is only tested.
+- An effect is claimed exactly when the real score isn't zero and no more shuffles lean as hard than rule 3 allows. Its direction is always that of the score.
 
 **Playing**
-- A recorded feather is always the next in its sequence. A measured one falls, or falls again, only when the feather that was planned before it has just been sealed, and going on after a break begins with the last one that was answered. That a hidden tab or a reload counts as a break is only tested, and a long wait doesn't count as one.
-- Each turn starts from its beginning, and no frame, however long, skips any of falling, lying, flooding or being hidden. That the page draws every frame, and counts real time, is only tested.
-- Aiming and sealing do nothing until 2.6 seconds into a turn. Sealing then adds just that needle to the answers, or nothing for a practice or a repeated feather. The next needle starts at a fresh random tilt. That an earlier drag can't move it from there is only tested.
-- Saying that a feather was missed does nothing until 2.6 seconds into a turn. It then starts a new turn with a fresh random needle: the same turn again for a practice, a warm-up or a round's first feather, and otherwise a warm-up with the feather before. That the button and M say so, and that a drag ends, are only tested.
-- During a turn, the stage draws the feather only at its true tilt and only in the first 1.7 seconds, and the needle only from 2.6 seconds. It draws no feather during a pause in a round. That it draws them at all, and what those drawings look like, are only tested.
+- A recorded feather is always the next in its round. Unless it's the round's first, it falls only when the one before it has just been sealed.
+- Going on after a break begins with the last feather that was answered. That a hidden tab or a reload counts as a break is only tested.
+- Each turn starts from its beginning, and no slow frame can skip the feather's falling, lying, flooding or being hidden. That the page draws every frame, and counts real time, is only tested.
+- Aiming, sealing and "I missed it" do nothing until 2.6 seconds into a turn.
+- Sealing adds just that needle to the answers, or nothing for a practice feather or a warm-up.
+- "I missed it" starts a practice feather, a warm-up or a round's first feather again. For any other, it starts a warm-up with the feather before.
+- After a seal or "I missed it", the next needle starts at a fresh random tilt. That an earlier drag can't move it is only tested.
+- During a turn, the feather is drawn only at its true tilt and only in the first 1.7 seconds, and the needle only from 2.6 seconds. No feather is drawn during a pause in a round. That they're drawn at all, and how they look, are only tested.
 
 **Keeping answers**
-- Beginning, continuing, practicing, pausing, aiming, sealing and the passing of time all keep every earlier answer with its own feather, and only sealing adds one.
-- Saying that a feather was missed leaves the study exactly as it was. However many are missed, a finished round has one answer for each of its feathers.
-- "Start over" runs only after the player has confirmed it. Apart from the group's, the only other write to storage is a save, which first looks for other tabs' saves, and goes through an update that takes the new study exactly when it has every saved answer, each with its own feather. That the update's result is what gets written, and that each answer is saved, are only tested.
+- No step of play loses or changes an earlier answer, and only sealing adds one.
+- "I missed it" leaves the study exactly as it was. However many feathers are missed, a finished round has one answer for each.
+- "Start over" runs only after the player has confirmed it.
+- Any other save of the study first looks for other tabs' saves, and checks that the new study has every saved answer. That the save then obeys that check is only tested.
 - The page's code makes no use of the network, and only one function downloads anything. That it runs only when the player asks is only tested.
 
 **Gathering a group**
-- Every group, even one that's read back from storage, has at most 100 players. Each has a name of 1 to 30 characters and one to three whole, balanced rounds, and no round comes twice.
-- A file is written with just the name and rounds that it's given. If a file is taken, so are all its answers, each with its own feather. That a good file is taken, and the reason for refusing a bad one, are only tested.
-- A player is added, replaces another, is already in or is refused exactly as rule 9 and the limit of 100 say. Adding never loses or alters an answer that's in the group, and removing takes out just the player with that first round.
-- The group is emptied only after that's been confirmed. Adding, removing and emptying never save the study or start it over. That they write only under the group's own key, and that "Start over" leaves it alone, are only tested.
+- A group has at most 100 players. Each has a name of 1 to 30 characters and one to three whole, balanced rounds, and no round comes twice. A saved group is checked for this as it's read.
+- Writing a file and reading one both keep every answer with its own feather. That the file gets all of the player's finished rounds, that a good file is accepted, and the reason for refusing a bad one are only tested.
+- A player is added, replaces another, is already in or is refused exactly as rule 9 and the limit of 100 say. None of those loses or alters an answer in the list that the player is added to.
+- Removing a player changes nobody who stays. That it takes out only the one who was picked is only tested.
+- "Empty the group" runs only after it's been confirmed.
+- The code that adds, removes and empties never calls the code that saves or erases the study. That the two are stored apart, so that neither can overwrite the other, is only tested.
 
 **Measuring a group**
-- There are results exactly when there are two players or more, and each player counts once. Each is scored and shuffled as under "The verdict", from all of their own answers and nobody else's.
-- The group's score is the sum of the players', and so is that of each of its 999 shuffles. No two players use the same stream of random numbers. That the streams are unrelated is only tested.
-- An effect is claimed exactly when the score isn't zero and at most 19 shuffles match it, and never in a direction that no player leans.
+- Any group of two players or more can be measured, and no smaller one. Each player counts once, and is scored and shuffled as under "The verdict", from their own answers alone.
+- The group's score is the sum of the players', and so is the score of each of its 999 shuffles. Each player is shuffled by a different stream of random numbers. That the streams are unrelated is only tested.
+- An effect is claimed exactly when the score isn't zero and at most 19 shuffles lean as hard, and never in a direction that no player leans.
 
 ## What's only tested
 
@@ -97,8 +106,6 @@ Besides what's named above:
 - That the page shows the findings of the player's own study or group, all else that's drawn and said, and the pointer and keys. Page tests play a whole round, and read back the words and the pixels of the feathers, ghosts and charts. They also try stalled frames, full or damaged storage, and tabs that miss each other's saves. A script kills a real Chromium in the middle of a round.
 
 After every event in those tests, the game's study has to be the one that's being saved, and a group's results have to be those of the players who are listed.
-
-What's read from storage is checked against the rules for sequences, rounds and groups as the page runs.
 
 ## The code
 
