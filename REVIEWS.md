@@ -34,3 +34,37 @@ All but the last of these used the built site in a real Chromium.
 - Files that were empty, cut short, doubled, deeply nested, in UTF-16, with a byte order mark, a folder, or 3 GB long. The same file twice, odd names, and removing from a sorted list.
 - Windows of 320 by 568 and 568 by 320. In the second, "Begin" is mostly out of view until its panel is scrolled.
 - A separate model of how much of a shared habit gets past the fit, for waves of 3 to 24 crests. None came near the eight crests that README.md names as the worst.
+
+## 2027-01-09, a second review, of 60a1c22
+
+The code hasn't changed since the review above, whose two bugs weren't tried again.
+
+### Bug
+
+**3. After the browser's graphics restart, the needle is drawn in the wrong place and a touch gives a wrong answer. Results lose all their pictures.**
+
+A browser wipes every canvas when its graphics process restarts, as it can after a driver's reset or when a phone is short of memory, and the page goes on running. Here that was brought on by the DevTools command `Browser.crashGpuProcess`. How often it happens on real devices wasn't measured.
+
+- Input, in play: use a touch screen of 390 by 780, with a pixel ratio of 2. Seal one feather, pause, restart the graphics, and press "Continue".
+  - Right answer: the amber is on its branch, and the needle points where it's dragged, as README.md says.
+  - What it did: the forest and the branch were gone, and the amber was drawn at half size in the top left corner, while the part that takes touches stayed in the middle. Of eight touches around the drawn amber's rim, five did nothing. One at 3 o'clock, which should lay the needle level, set it to 9° left. One at 6 o'clock, which should stand it upright, set it to 46° left, and that was sealed and saved as a measured answer, with no warning. It stayed so for the next feather, and came right when the window changed size. With a pixel ratio of 1, the forest was wiped too.
+- Input, on the results: finish a round, let the amber clear, and restart the graphics.
+  - Right answer: every true feather beside its ghost, and the curve, as SPEC.md says.
+  - What it did: all 37 drops, the close-up and the four charts were blank, and stayed so. Changing the window's width brought back the charts, but not the feathers or their ghosts. No answer was lost.
+
+### For the owner to decide
+
+- **Should "Empty the group" also stop files that are still going in?** With the CPU slowed four times, choose 90 three-round files, and empty the group a second or two later. About 40 were erased and the rest went on in, which left 46, 49 and 47 players in three tries. The page does count them, but someone who was undoing a wrong batch keeps half of it. "Back" doesn't stop a batch either, and the page then said "51 players went in." of 80 that had.
+- **Should a small laptop show the line of keys?** It's hidden in any window up to 640 high, such as 1366 by 625, even with a keyboard. Nothing else on the page tells of M, Space or the arrows.
+- **Should removing one player ask first, or be undoable?** One click does it. If they came in by "Add my rounds" and the study has since been started over, as on a shared computer, that was the only copy of their answers.
+
+### What else was tried, and held
+
+All of this used the built site in a real Chromium.
+- The story of each of the 108 measured drops in three rounds, against a separate calculation. The table of answers, sorted by four columns and scrolled to its end.
+- Picking each of nine players in the chart, and some by keyboard, with names that were repeated, long, numeric, Hebrew or Arabic. Scrolling through 100 players and removing one, a double click on Remove, and choosing a removed player's file again.
+- Real downloads under nine odd names, with slashes, quotes, dots, emoji or half a surrogate pair. Each file had the exact answers, and was read back.
+- A reload at the instant of sealing or of melting, leaving in the middle of a feather and going back, a clock that's set back 400 days, and storage that's blocked altogether, which warns.
+- Pressing "Begin" after a crash, in the 0.1 to 0.4 seconds before the saved answers come back. They still came back.
+- The keys after a click on the forest or on a disabled button, aiming at 24 angles, and 20 resizes in one turn.
+- A turn's buttons in 16 more windows, from 280 by 653 to 1366 by 657. All could be pressed, except that "I missed it" is out of view at 320 by 256, which is a laptop at 400% zoom.
