@@ -1,4 +1,4 @@
-import test_tabs { BrowserTab, open_blank_tab, wait }
+import test_tabs { BrowserTab, css, open_blank_tab, wait }
 import ./fixtures
 import ./player {
   answer, color_on_knot, heading, is_blue, needle_of, open_page, saved_round, wait_for_needle,
@@ -180,6 +180,41 @@ test "a measured feather that's missed falls again after the one before it" {
   expect saved_round(tab).needles == [20, 300]
   answer(tab, 50)
   expect heading(tab) == "Feather 4 of 37" and saved_round(tab).needles == [20, 300, 50]
+}
+
+fn paused_after(answers: Size) -> BrowserTab {
+  begun = fixtures.round_text(fixtures.drawn_misses[..answers])
+  fixtures.open_saved(`{"current":` + begun + `}`)
+}
+
+test "the warm-up after missing feather 6 says that it's feather 5, even if it's missed too" {
+  set_time_limit(120s)
+  tab = paused_after(5)
+  before = saved_round(tab)
+  tab.click("Continue")
+  answer(tab, 77)
+  expect heading(tab) == "Feather 6 of 37"
+  tab.set_frame_rate(10)
+  for _ in 0..2 {
+    wait_for_needle(tab)
+    tab.click("I missed it")
+    wait(1300ms)
+    expect heading(tab) == "Warm-up: feather 5, then 6" and shows_feather(tab, fixtures.tilts[4])
+  }
+
+  answer(tab, 77)
+  expect heading(tab) == "Feather 6 of 37" and saved_round(tab) == before
+}
+
+test "the longest heading is wholly in view beside Pause on a small phone" {
+  tab = paused_after(36)
+  tab.resize(320, 568)
+  tab.click("Continue")
+  expect heading(tab) == "Warm-up: feather 36, then 37"
+  (words, pause) = (tab.bounding_box(css("h1")), tab.bounding_box("Pause"))
+  expect 0.0 <= words.x and words.x + words.width <= pause.x and pause.x + pause.width <= 320.0
+  expect 0.0 <= words.y and not words.overlaps(tab.bounding_box("Needle"))
+  expect not tab.overflows_horizontally(css("h1, .bar, .bar button"))
 }
 
 fn download_answers(tab: BrowserTab) -> Text {
