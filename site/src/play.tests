@@ -206,6 +206,36 @@ test "the warm-up after missing feather 6 says that it's feather 5, even if it's
   expect heading(tab) == "Feather 6 of 37" and saved_round(tab) == before
 }
 
+type Interruption = miss | pause | reload | hiding
+
+test "however a round is interrupted, each heading has the number of the feather that falls" {
+  set_time_limit(180s)
+  answers = each(1, 18, 36)
+  tab = paused_after(answers)
+  tab.click("Continue")
+  answer(tab, 77)
+  wait_for_needle(tab)
+  match each(Interruption.all) {
+    :miss => tab.press("m")
+    :pause => tab.click("Pause")
+    :reload => tab.reload()
+    :hiding => {
+      tab.hide()
+      tab.show()
+    }
+  }
+
+  tab.set_frame_rate(10)
+  if tab.is_visible("Continue") { tab.click("Continue") }
+  wait(1300ms)
+  expect heading(tab) == "Warm-up: feather {answers}, then {answers + 1}"
+  expect shows_feather(tab, fixtures.tilts[answers - 1])
+  answer(tab, 77)
+  wait(1300ms)
+  expect heading(tab) == "Feather {answers + 1} of 37"
+  expect shows_feather(tab, fixtures.tilts[answers])
+}
+
 test "the longest heading is wholly in view beside Pause on a small phone" {
   tab = paused_after(36)
   tab.resize(320, 568)
