@@ -15,16 +15,12 @@ A class or some friends can do much better by pooling their answers. Each choose
 
 It's written in Stet, whose pages are experimental. It has been tried only in Chromium, and only by simulated players.
 
-## Open question
-
-**Should a missed feather fall again at once, even in the middle of a round?** There it comes after a warm-up (rule 15), which costs the player one more turn. Falling at once, it would follow itself for anyone who had glimpsed it, and still be scored against the feather before. Allowing that means giving up the rule that a measured feather falls only when the one before it has just been sealed.
-
 ## The rules
 
 1. **The steps are balanced.** A round steps by 10°, 20°, 30°, 45°, 60° and 75°, three times in each direction, in a random order from a random start. Only whole rounds are measured, without their first feather, which has none before it.
 2. **Habit is removed first.** A least-squares fit takes out a liking for upright or level, a liking for or against the diagonals, a liking for the tip to point up or down, and a constant lean. The pull is the height of a curve that's fitted to what's left. That curve's shape is fixed, and peaks at a gap of 25°. A miss of over 30° counts as 30°, since dropping it would unbalance the steps.
 3. **An effect has to beat the shuffles.** What's left of the answers is dealt out to the same steps in 999 shuffled orders. An effect is claimed only if at most 19 of those lean as hard in either direction, or 14 after a second or third round. That shares a 5% allowance for flukes among the three looks.
-4. **A break doesn't break the chain.** After a pause, a reload or a hidden tab, the last feather falls again without being recorded, so the next one still follows it. A feather that was interrupted is therefore seen twice, and is measured all the same. A long wait isn't a break, however long it is.
+4. **A break doesn't break the chain.** After a pause, a reload or a hidden tab, the last feather falls again without being recorded, so the next one still follows it. Every such warm-up is headed with its own number and the next, as in "Warm-up: feather 5, then 6". A feather that was interrupted is therefore seen twice, and is measured all the same. A long wait isn't a break, however long it is.
 5. **Each feather is seen, and then hidden.** It's covered 1.7 seconds into its turn, and the needle comes 0.9 seconds later, at a random tilt. A drag ends when its feather is sealed, so it can't carry one answer into the next. A stalled frame counts as 0.2 seconds at most.
 6. **Answers are kept.** Only "Start over" erases them, and they outlast a browser that crashes. A tab follows what other tabs have saved, and never writes over it. If a save fails, play goes on, the next answer tries again, and the pause and the results warn until one succeeds. If two tabs answer the same feather at once, only one of those answers is kept. There are two exceptions:
    - If another tab saves while this one has unsaved answers, this one keeps its own, stops following, and saves nothing more until it's reloaded or starts over. It warns of that.
@@ -43,7 +39,7 @@ It's written in Stet, whose pages are experimental. It has been tried only in Ch
 ### Missing a feather
 
 14. **A missed feather gets another go.** "I missed it" and M work only while the needle can be turned, for any feather, and as often as they're needed. M may be capital or small, does nothing with Ctrl, Alt or Meta, and counts once however long it's held. The feather falls again at the same tilt, under the same heading and for the usual time, with its needle at a fresh random tilt. A drag ends, and Space then seals, wherever the focus was.
-15. **Missing one doesn't break the chain.** A practice feather, a warm-up and a round's first feather fall again at once. Any other is measured against the one before it, so that one falls first as a warm-up, as in rule 4.
+15. **Missing one doesn't break the chain.** A practice feather, a warm-up and a round's first feather fall again at once. Any other is measured against the one before it, so that one falls first as a warm-up, as in rule 4. That costs the player a turn, but a missed feather that fell again at once would follow itself.
 16. **Saying so leaves no trace.** It never records an answer, and never loses or changes one that's sealed. However many are missed, a finished round has exactly one answer for each of its 37 feathers. The answer that's finally sealed counts like any other, and nothing marks it in the results or in a file.
 
 ## What's proved

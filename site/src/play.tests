@@ -110,7 +110,7 @@ test "any break keeps the answers, and the last feather falls again before the n
   expect tab.is_visible("2 of 37 feathers sealed") and tab.screen().contains("already kept")
   tab.set_frame_rate(10)
   tab.click("Continue")
-  expect heading(tab) == "The last feather again, to warm up"
+  expect heading(tab) == "Warm-up: feather 2, then 3"
   wait(1400ms)
   expect shows_feather(tab, saved_round(tab).sequence.tilts[1])
   answer(tab, 77)
@@ -152,14 +152,14 @@ test "the needle starts somewhere new after each miss" {
 }
 
 test "a missed warm-up falls again, still as a warm-up" {
-  tab = fixtures.open_saved(`{"current":` + fixtures.round_text(fixtures.drawn_misses[..5]) + `}`)
+  tab = paused_after(5)
   before = saved_round(tab)
   tab.click("Continue")
   wait_for_needle(tab)
   tab.set_frame_rate(10)
   tab.click("I missed it")
   wait(1300ms)
-  expect heading(tab) == "The last feather again, to warm up"
+  expect heading(tab) == "Warm-up: feather 5, then 6"
   expect shows_feather(tab, fixtures.tilts[4])
   answer(tab, 77)
   expect heading(tab) == "Feather 6 of 37" and saved_round(tab) == before
@@ -173,7 +173,7 @@ test "a measured feather that's missed falls again after the one before it" {
   tab.set_frame_rate(10)
   tab.click("I missed it")
   wait(1300ms)
-  expect heading(tab) == "The last feather again, to warm up" and shows_feather(tab, tilts[1])
+  expect heading(tab) == "Warm-up: feather 2, then 3" and shows_feather(tab, tilts[1])
   answer(tab, 77)
   wait(1300ms)
   expect heading(tab) == "Feather 3 of 37" and shows_feather(tab, tilts[2])
@@ -339,7 +339,7 @@ test "two tabs that seal the same feather leave one answer to it" {
   expect heading(first) == "Feather 4 of 37"
 
   // The second tab had paused by then, so its key pressed Continue.
-  expect heading(second) == "The last feather again, to warm up"
+  expect heading(second) == "Warm-up: feather 3, then 4"
 }
 
 test "a tab that slept through another's round doesn't overwrite it" {

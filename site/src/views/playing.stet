@@ -14,7 +14,7 @@ pub view Playing(trial: Trial) {
     <h1>
       match trial.purpose {
         :practice => "A practice feather"
-        :reminder => "The last feather again, to warm up"
+        :reminder => "Warm-up: feather {play.answered}, then {play.answered + 1}"
         :recorded => "Feather {play.answered + 1} of {feathers_in_round}"
       }
     </h1>

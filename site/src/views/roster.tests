@@ -124,7 +124,7 @@ test "the group outlasts a reload, more play and starting over" {
   tab.set_frame_rate(10)
   tab.click("Continue")
   wait(1400ms)
-  expect heading(tab) == "The last feather again, to warm up"
+  expect heading(tab) == "Warm-up: feather 5, then 6"
   expect is_blue(color_on_knot(tab, fixtures.tilts[4], 120.0))
   tab.click("Pause")
   tab.click("Start over")
