@@ -52,6 +52,20 @@ class Tab:
             .find(button => button.innerText == {json.dumps(label)})"""
         self.repeat_until_true(f"{button}.click(), true", label)
 
+    def choose(self, paths):
+        field = self.call("Runtime.evaluate", expression="document.querySelector('[type=file]')")
+        self.call("DOM.setFileInputFiles", files=paths, objectId=field["result"]["objectId"])
+
+    def reload(self):
+        self.value_of("window.isStale = true")
+        self.call("Page.reload")
+        self.repeat_until_true("!window.isStale && !!document.querySelector('h1')", "a fresh page")
+
+    def open_study(self, text):
+        self.repeat_until_true("!!document.querySelector('h1')", "the page")
+        self.value_of(f"localStorage['stet-account/:unsent/study'] = {json.dumps(text)}")
+        self.reload()
+
 
 @contextlib.contextmanager
 def doomed_tab(profile, url):

@@ -1,0 +1,61 @@
+# Restarts a real Chromium's graphics, which a page test can't do, and looks at what's drawn.
+import json, sys, time
+
+# For each canvas, the color of each square in a grid that's laid over it. The stage's clouds drift,
+# so only its opacity counts.
+look = """JSON.stringify([...document.querySelectorAll("canvas")].map(canvas => {
+  const pen = new OffscreenCanvas(32, 32).getContext("2d", {willReadFrequently: true})
+  pen.imageSmoothingQuality = "high"
+  pen.drawImage(canvas, 0, 0, 32, 32)
+  const levels = [...pen.getImageData(0, 0, 32, 32).data]
+  return [canvas.id || "forest", levels.filter((_, at) => canvas.id != "stage" || at % 4 == 3)]
+}))"""
+
+
+def pictures(tab):
+    return dict(json.loads(tab.value_of(look)))
+
+
+def use_phone(tab):
+    tab.call("Emulation.setDeviceMetricsOverride",
+             width=390, height=780, deviceScaleFactor=2, mobile=True)
+    tab.call("Emulation.setTouchEmulationEnabled", enabled=True)
+    tab.reload()
+
+
+def restart(tab):
+    """Returns once the browser can draw again. Chromium gives up at its sixth restart."""
+    tab.value_of("""window.isBack = false
+        addEventListener("contextrestored", () => window.isBack = true, true)""")
+    tab.call("Browser.crashGpuProcess")
+    tab.repeat_until_true("window.isBack", "the graphics to restart")
+
+
+def expect_pictures(tab, wanted):
+    """They have two seconds to come."""
+    deadline = time.monotonic() + 2
+    while True:
+        is_last_look = time.monotonic() > deadline
+        shown = pictures(tab)
+        wrong = [name for name in wanted | shown if shown.get(name) != wanted.get(name)]
+        if not wrong:
+            return
+        if is_last_look:
+            sys.exit(f"These pictures aren't as they were: {', '.join(wrong)}")
+        time.sleep(0.1)
+
+
+def expect_to_survive(tab):
+    """Every picture and word on the screen is the same after a restart."""
+    before, words = pictures(tab), tab.value_of("document.body.innerText")
+    assert any(any(levels) for levels in before.values()), "Nothing is drawn"
+    restart(tab)
+    expect_pictures(tab, before)
+    assert tab.value_of("document.body.innerText") == words
+
+
+def wait_for_amber_to_clear(tab):
+    deadline = time.monotonic() + 30
+    while any(pictures(tab).get("cloud", [1])):
+        assert time.monotonic() < deadline, "The amber never cleared"
+        time.sleep(0.2)

@@ -1,0 +1,48 @@
+#!/usr/bin/env python3
+# Restarts the graphics during a round on a phone, and checks that the needle is where it's touched.
+import math, sys, tempfile, time
+
+sys.dont_write_bytecode = True
+import graphics
+from real_browser import doomed_tab, url
+
+# The amber, on a screen of 390 by 780.
+middle_x, middle_y, radius = 195, 335.4, 144.3
+
+
+def on_amber(degrees, distance):
+    angle = math.radians(degrees)
+    return middle_x + distance * math.sin(angle), middle_y - distance * math.cos(angle)
+
+
+def expect_needle_at_touch(tab, degrees, name):
+    tab.expect("Turn the needle")
+    x, y = on_amber(degrees, radius * 0.9)
+    tab.call("Input.dispatchTouchEvent", type="touchStart", touchPoints=[{"x": x, "y": y}])
+    tab.call("Input.dispatchTouchEvent", type="touchEnd", touchPoints=[])
+    tab.repeat_until_true(f"dial.ariaValueText == '{name}'", f"a needle that's {name}")
+
+    # The needle ends in a pale bead, just outside the amber.
+    x, y = on_amber(degrees, radius * 1.09)
+    bead = f"stage.getContext('2d').getImageData({x * 2}, {y * 2}, 1, 1).data.join()"
+    tab.repeat_until_true(f"{bead} == '255,243,214,255'", f"a needle that's drawn {name}")
+
+
+def saved_study(tab):
+    return tab.value_of("localStorage['stet-account/:unsent/study']")
+
+
+with tempfile.TemporaryDirectory(ignore_cleanup_errors=True) as profile:
+    with doomed_tab(profile, url) as tab:
+        graphics.use_phone(tab)
+        tab.click("Begin")
+        tab.click("Seal it")
+        tab.click("Pause")
+        tab.expect("1 of 37 feathers sealed")
+        time.sleep(1)
+        study = saved_study(tab)
+        graphics.expect_to_survive(tab)
+        tab.click("Continue")
+        expect_needle_at_touch(tab, 180, "upright")
+        expect_needle_at_touch(tab, 90, "level")
+        assert study and saved_study(tab) == study

@@ -1,0 +1,31 @@
+#!/usr/bin/env python3
+# Restarts the graphics on a player's results and a group's, and checks that they all come back.
+import sys, tempfile
+
+sys.dont_write_bytecode = True
+import graphics, made_up
+from real_browser import doomed_tab, url
+
+with tempfile.TemporaryDirectory(ignore_cleanup_errors=True) as folder:
+    with doomed_tab(f"{folder}/profile", url) as tab:
+        graphics.use_phone(tab)
+        tab.open_study(made_up.finished_study())
+        graphics.wait_for_amber_to_clear(tab)
+        tab.value_of("document.querySelector('[aria-label=\"Feather 12\"]').click()")
+        tab.expect("Feather 12 lay")
+        assert len(graphics.pictures(tab)) == 7
+        graphics.expect_to_survive(tab)
+        graphics.expect_to_survive(tab)
+
+        tab.click("Measure a group")
+        tab.expect("0 of 100 players")
+        tab.choose(made_up.write_files(folder, ["Ann", "Ben", "Cal"]))
+        tab.click("Clear the group’s amber")
+        tab.expect("Each player’s own pull")
+        tab.value_of("""var list = document.querySelector("select")
+            list.value = 2
+            list.dispatchEvent(new Event("input", {bubbles: true}))
+            list.dispatchEvent(new Event("change", {bubbles: true}))""")
+        graphics.wait_for_amber_to_clear(tab)
+        graphics.expect_to_survive(tab)
+        assert tab.value_of("document.querySelector('select').value") == "2"
