@@ -42,6 +42,10 @@ It's written in Stet, whose pages are experimental. It has been tried only in Ch
 15. **Missing one doesn't break the chain.** A practice feather, a warm-up and a round's first feather fall again at once. Any other is measured against the one before it, so that one falls first as a warm-up, as in rule 4. That costs the player a turn, but a missed feather that fell again at once would follow itself.
 16. **Saying so leaves no trace.** It never records an answer, and never loses or changes one that's sealed. However many are missed, a finished round has exactly one answer for each of its 37 feathers. The answer that's finally sealed counts like any other, and nothing marks it in the results or in a file.
 
+### Pictures
+
+17. **Pictures outlast a restart of the browser's graphics.** Within two seconds of the browser being able to draw again, each is back as it was, and whatever was picked stays picked. So the needle is always drawn where it's touched. A turn that can't be drawn counts as a break, from the moment that its feather starts to fall.
+
 ## What's proved
 
 These limits apply to everything below:
@@ -100,11 +104,12 @@ Besides what's named above:
 - How often luck fools a group. At most 5% may be told of a pull, of 1,000 groups each of 2, 10 and 30 players with mixed habits, and of 4,000 groups of 100 who share the worst habit that was found. That's a wave with eight crests, a little of which gets past the fit and adds up. It fooled 4.0% of 30,000 such groups, where the shuffles alone would allow 2%, so a limit much above 100 would need a better fit.
 - That a group's results stay hidden until they're asked for, and take three seconds at most. A script times a full group in a real Chromium, where it took 0.6 seconds.
 - That the page shows the findings of the player's own study or group, all else that's drawn and said, and the pointer and keys. Page tests play a whole round, and read back the words and the pixels of the feathers, ghosts and charts. They also try stalled frames, full or damaged storage, and tabs that miss each other's saves. A script kills a real Chromium in the middle of a round.
+- That pictures come back. Scripts restart a real Chromium's graphics on every screen that has a canvas, and compare each one with how it looked before.
 
 After every event in those tests, the game's study has to be the one that's being saved, and a group's results have to be those of the players who are listed.
 
 ## The code
 
-In site/src, rules/ has the experiment, with no vars or views, and paint/ draws on the canvases. play.stet holds the game's state and gathering.stet the group's, wording.stet puts numbers into words, and views/ has the markup.
+In site/src, rules/ has the experiment, with no vars or views, and paint/ draws on the canvases, with a pen that comes from picture.stet. play.stet holds the game's state and gathering.stet the group's, wording.stet puts numbers into words, and views/ has the markup.
 
 The page uses Stet's look, dialog, tabs, icons, uploads and data table. It leaves out widgets/shortcuts, since its keys work one dial and a held key has to repeat for turning but not for sealing or for M. It leaves out widgets/tooltips, since a drop's story has to show on a touch screen too. It leaves out widgets/toasts, since a file's refusal has to stay until it's dealt with, and widgets/combobox, since a plain list of players shows each one's pull without any typing.

@@ -28,7 +28,8 @@ def restart(tab):
     tab.value_of("""window.isBack = false
         addEventListener("contextrestored", () => window.isBack = true, true)""")
     tab.call("Browser.crashGpuProcess")
-    tab.repeat_until_true("window.isBack", "the graphics to restart")
+    tab.repeat_until_true("""window.isBack && [...document.querySelectorAll("canvas")]
+        .every(canvas => !canvas.getContext("2d").isContextLost())""", "the graphics to restart")
 
 
 def expect_pictures(tab, wanted):

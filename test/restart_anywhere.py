@@ -44,11 +44,12 @@ with tempfile.TemporaryDirectory(ignore_cleanup_errors=True) as profile:
         settled_pictures(tab, "The pale ghost")
         graphics.expect_to_survive(tab)
 
-        # In the middle of a turn, whose feather may have fallen unseen.
+        # In the middle of a turn, which can't go on unseen.
         tab.click("Begin")
         tab.click("Pause")
         paused = settled_pictures(tab, "0 of 37 feathers sealed")
         tab.click("Continue")
+        tab.expect("Turn the needle")
         graphics.restart(tab)
         graphics.expect_pictures(tab, paused)
         tab.expect("0 of 37 feathers sealed")

@@ -22,10 +22,10 @@ with tempfile.TemporaryDirectory(ignore_cleanup_errors=True) as folder:
         tab.choose(made_up.write_files(folder, ["Ann", "Ben", "Cal"]))
         tab.click("Clear the group’s amber")
         tab.expect("Each player’s own pull")
-        tab.value_of("""var list = document.querySelector("select")
+        tab.value_of("""var list = document.querySelector("#group-results select")
             list.value = 2
             list.dispatchEvent(new Event("input", {bubbles: true}))
             list.dispatchEvent(new Event("change", {bubbles: true}))""")
         graphics.wait_for_amber_to_clear(tab)
         graphics.expect_to_survive(tab)
-        assert tab.value_of("document.querySelector('select').value") == "2"
+        assert tab.value_of("document.querySelector('#group-results select').value") == "2"

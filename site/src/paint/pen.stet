@@ -62,15 +62,6 @@ pub fn line(pen: Pen, from: (F64, F64), to: (F64, F64), color: Str, width: F64) 
   stroke(pen, color, width)
 }
 
-// Wipes the canvas, and returns a pen that measures it as `width` by `height`.
-pub fn fresh_pen(canvas: HTMLCanvasElement, width: F64, height: F64, sharpness: F64) -> Pen? {
-  canvas.width = (width * sharpness).round()
-  canvas.height = (height * sharpness).round()
-  pen = try canvas.get_context("2d")
-  pen.scale(sharpness, sharpness)
-  pen
-}
-
 pub fn mix(from: F64, to: F64, share: F64) -> F64 { from + (to - from) * share }
 pub fn eased(share: F64) -> F64 { share * share * (3.0 - 2.0 * share) }
 pub fn somewhere(edit rng: Rng, low: F64, high: F64) -> F64 { mix(low, high, rng.float()) }

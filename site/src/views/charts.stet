@@ -2,7 +2,8 @@ import browser
 import ../device
 import ../paint/curve
 import ../paint/evidence
-import ../paint/pen { fresh_pen }
+import ../paint/pen { Pen }
+import ../picture { keep_painted }
 import ../rules/findings { Findings }
 import ../rules/pooled { Pooled }
 
@@ -14,11 +15,14 @@ pub table Kind | height: F64 | up: Str                               | across: S
 }
 
 pub view Chart(kind: Kind, found: Findings) {
-  <Frame kind={kind} on.canvas={paint(value, kind, found)}/>
+  <Frame kind={kind} on.paint={paint(value.pen, value.width, kind, found)}/>
 }
 
 pub view GroupCurve(pooled: Pooled) {
-  <Frame kind={:curve} on.canvas={paint_group_curve(value, pooled)}/>
+  <Frame
+    kind={:curve}
+    on.paint={curve.of_group(pooled).draw(value.pen, value.width, Kind.curve.height)}
+  />
 }
 
 pub view CurveLegend() {
@@ -31,7 +35,9 @@ pub view CurveLegend() {
   </p>
 }
 
-view Frame(kind: Kind, on.canvas: HTMLCanvasElement) {
+data Surface { pen: Pen, width: F64 }
+
+view Frame(kind: Kind, on.paint: Surface) {
   <div class="chart">
     <small>{kind.up}</small>
     <canvas
@@ -40,25 +46,22 @@ view Frame(kind: Kind, on.canvas: HTMLCanvasElement) {
       role="img"
       aria-label="A chart. Upward: {kind.up}. Across: {kind.across}."
       style.height="{kind.height}px"
-      on.mount={on.canvas(element)}
+      on.mount={
+        width = F64(element.client_width)
+        await keep_painted(element, width, kind.height, pen => {
+          _ = on.paint(Surface { pen, width })
+        })
+      }
     ></canvas>
     <small class="across">{kind.across}</small>
   </div>
 }
 
-fn paint(canvas: HTMLCanvasElement, kind: Kind, found: Findings) {
-  width = F64(canvas.client_width)
-  pen = fresh_pen(canvas, width, kind.height, device.sharpness()) else return
+fn paint(pen: Pen, width: F64, kind: Kind, found: Findings) {
   match kind {
     :curve => curve.of_player(found).draw(pen, width, kind.height)
     :steps => evidence.draw_steps(pen, width, kind.height, found)
     :habit => evidence.draw_habit(pen, width, kind.height, found)
     :shuffles => evidence.draw_shuffles(pen, width, kind.height, found)
   }
-}
-
-fn paint_group_curve(canvas: HTMLCanvasElement, pooled: Pooled) {
-  width = F64(canvas.client_width)
-  pen = fresh_pen(canvas, width, Kind.curve.height, device.sharpness()) else return
-  curve.of_group(pooled).draw(pen, width, Kind.curve.height)
 }

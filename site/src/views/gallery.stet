@@ -1,10 +1,10 @@
 // Every feather of a round beside its ghost, with a close-up of whichever one is picked.
 import browser
-import ../device
 import ../paint/brooch
 import ../paint/feather { Plumage }
-import ../paint/pen { Disc, fresh_pen, within }
+import ../paint/pen { Disc, Pen, within }
 import ../paint/specimen
+import ../picture { keep_painted }
 import ../rules/answer { Leaning }
 import ../rules/round { Round }
 import ../wording
@@ -21,15 +21,15 @@ pub view Gallery(round: Round, plumage: Plumage) {
       <canvas
         id="brooch"
         aria-hidden="true"
-        on.mount={paint_brooch(element, round, plumage)}
+        on.mount={await paint_brooch(element, round, plumage)}
       ></canvas>
-      <canvas id="cloud" aria-hidden="true" on.mount={await clear_amber(element)}></canvas>
+      <Cloud/>
       <div class="close-up" style.width="{percent(close_up_size)}%">
         <canvas
           id="close-up"
           aria-hidden="true"
           key={@picked}
-          on.mount={paint_close_up(element, round, @picked, plumage)}
+          on.mount={await paint_close_up(element, round, @picked, plumage)}
         ></canvas>
       </div>
       for index in 0..round.needles.size {
@@ -48,6 +48,26 @@ pub view Gallery(round: Round, plumage: Plumage) {
       </small>
     </figcaption>
   </figure>
+}
+
+view Cloud() {
+  // This outlasts the picture, so that amber which has cleared doesn't cloud over to be repainted.
+  var clearing = if Window.matches_media("(prefers-reduced-motion: reduce)") { 1.0 } else { 0.0 }
+
+  fn clear_amber(pen: Pen) {
+    brooch.draw_cloud(pen, @clearing)
+    started = await Window.next_frame() - @clearing * clearing_ms
+    while @clearing < 1.0 {
+      @clearing = min((await Window.next_frame() - started) / clearing_ms, 1.0)
+      brooch.draw_cloud(pen, @clearing)
+    }
+  }
+
+  <canvas
+    id="cloud"
+    aria-hidden="true"
+    on.mount={await keep_painted(element, brooch.size, brooch.size, pen => await clear_amber(pen))}
+  ></canvas>
 }
 
 // An unpainted control that lies over a painted drop.
@@ -101,26 +121,15 @@ view Mark(way: Leaning, ...b) {
 fn percent(length: F64) -> F64 { length / brooch.size * 100.0 }
 
 fn paint_brooch(canvas: HTMLCanvasElement, round: Round, plumage: Plumage) {
-  pen = fresh_pen(canvas, brooch.size, brooch.size, device.sharpness()) else return
-  brooch.draw(pen, round, plumage)
-}
-
-fn clear_amber(canvas: HTMLCanvasElement) {
-  pen = fresh_pen(canvas, brooch.size, brooch.size, device.sharpness()) else return
-  var clearing = if Window.matches_media("(prefers-reduced-motion: reduce)") { 1.0 } else { 0.0 }
-  brooch.draw_cloud(pen, clearing)
-  started = await Window.next_frame()
-  while clearing < 1.0 {
-    clearing = min((await Window.next_frame() - started) / clearing_ms, 1.0)
-    brooch.draw_cloud(pen, clearing)
-  }
+  await keep_painted(canvas, brooch.size, brooch.size, pen => brooch.draw(pen, round, plumage))
 }
 
 fn paint_close_up(canvas: HTMLCanvasElement, round: Round, index: Int, plumage: Plumage) {
-  pen = fresh_pen(canvas, close_up_size, close_up_size, device.sharpness()) else return
   tilts = round.sequence.tilts
   previous = if index > 0 { some(tilts[index - 1]) } else { none }
-  within(pen, Disc { x: close_up_size / 2.0, y: close_up_size / 2.0, radius: 132.0 }, () => {
-    specimen.draw_close_up(pen, tilts[index], round.needles[index], plumage, previous: previous)
+  await keep_painted(canvas, close_up_size, close_up_size, pen => {
+    within(pen, Disc { x: close_up_size / 2.0, y: close_up_size / 2.0, radius: 132.0 }, () => {
+      specimen.draw_close_up(pen, tilts[index], round.needles[index], plumage, previous: previous)
+    })
   })
 }

@@ -2,8 +2,8 @@
 import browser
 import unicode
 import ../device
-import ../paint/pen { fresh_pen }
 import ../paint/pulls { Pulls }
+import ../picture { keep_painted }
 import ../rules/chance { matches_allowed, shuffle_count }
 import ../rules/pooled { Pooled, looks }
 import ../wording
@@ -67,7 +67,7 @@ view OwnPulls(pooled: Pooled) {
           role="img"
           aria-label="A chart of each player’s pull beside the group’s. The list of players that follows has the figures."
           style.height="{@picture.height()}px"
-          on.mount={paint_pulls(element, @picture, @picked)}
+          on.mount={await paint_pulls(element, @picture, @picked)}
         ></canvas>
       </div>
     </section>
@@ -88,6 +88,5 @@ view OwnPulls(pooled: Pooled) {
 
 fn paint_pulls(canvas: HTMLCanvasElement, picture: Pulls, picked: Int) {
   width = F64(canvas.client_width)
-  pen = fresh_pen(canvas, width, picture.height(), device.sharpness()) else return
-  picture.draw(pen, width, picked)
+  await keep_painted(canvas, width, picture.height(), pen => picture.draw(pen, width, picked))
 }
