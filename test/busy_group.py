@@ -1,0 +1,55 @@
+#!/usr/bin/env python3
+# Does other things while a batch of files is going in, which a page test would wait for.
+import pathlib, sys, tempfile
+
+sys.dont_write_bytecode = True
+import made_up
+from group_page import count, expect, hold_files, let_through, open_group, report, unreadable
+from real_browser import doomed_tab, url
+
+
+def start_afresh(tab):
+    open_group(tab)
+    if count(tab) > 0:
+        tab.click("Empty the group")
+        tab.click("Empty it")
+        expect(lambda: count(tab), 0)
+    tab.reload()
+    open_group(tab)
+    hold_files(tab)
+
+
+def add_some_of(tab, paths):
+    tab.choose(paths)
+    let_through(tab, 10)
+    expect(lambda: count(tab) >= 9, True)
+
+
+def batches_that_overlap_get_one_report(tab):
+    add_some_of(tab, good[:90] + [bad])
+    tab.choose([good[90]])
+    let_through(tab, 100)
+    expect(lambda: (count(tab), report(tab)), (91, ["91 players went in.", refusal]))
+    tab.choose([good[91]])
+    expect(lambda: (count(tab), report(tab)), (92, ["1 player went in."]))
+
+
+def the_whole_report_is_there_after_back(tab):
+    add_some_of(tab, [bad] + good[:80])
+    tab.click("Back")
+    let_through(tab, 100)
+    saved = "JSON.parse(localStorage['stet-account/:unsent/group']).players.length"
+    expect(lambda: tab.value_of(saved), 80)
+    open_group(tab)
+    expect(lambda: (count(tab), report(tab)), (80, ["80 players went in.", refusal]))
+
+
+with tempfile.TemporaryDirectory(ignore_cleanup_errors=True) as folder:
+    good = made_up.write_files(folder, [f"Player {number}" for number in range(96)])
+    bad, refusal = f"{folder}/bad.json", f"bad.json {unreadable}"
+    pathlib.Path(bad).write_text("nope")
+    with doomed_tab(f"{folder}/profile", url) as tab:
+        for case in [batches_that_overlap_get_one_report, the_whole_report_is_there_after_back]:
+            start_afresh(tab)
+            case(tab)
+            tab.reload()

@@ -1,0 +1,48 @@
+# Works the screen where a group is gathered, in a real Chromium.
+import json, sys, time
+
+unreadable = "was refused. It can’t be read as a player’s answers."
+
+
+def open_group(tab):
+    tab.click("Measure a group")
+    tab.expect("of 100 players")
+
+
+def texts(tab, selector):
+    return json.loads(tab.value_of(f"""JSON.stringify(
+        [...document.querySelectorAll({json.dumps(selector)})].map(each => each.textContent))"""))
+
+
+def report(tab):
+    return texts(tab, ".reports p")
+
+
+def listed(tab):
+    return texts(tab, "#listed tbody tr:has(button) > :first-child")
+
+
+def count(tab):
+    return int(texts(tab, "#listed h2")[0].split()[0])
+
+
+def expect(read, wanted, context=""):
+    deadline = time.monotonic() + 30
+    while (found := read()) != wanted:
+        if time.monotonic() > deadline:
+            sys.exit(f"Expected {wanted}, but found {found}{context}")
+        time.sleep(0.02)
+
+
+def hold_files(tab):
+    """Until the next reload, a file is read only when `let_through` allows it."""
+    tab.value_of("""var gate = Object.assign(new EventTarget(), {begun: 0, allowed: 0})
+        File.prototype.arrayBuffer = async function () {
+          const place = ++gate.begun
+          while (gate.allowed < place) await new Promise(go => gate.addEventListener("open", go))
+          return Blob.prototype.arrayBuffer.call(this)
+        }""")
+
+
+def let_through(tab, files):
+    tab.value_of(f"gate.allowed += {files}; gate.dispatchEvent(new Event('open'))")
