@@ -1,0 +1,92 @@
+#!/usr/bin/env python3
+# Takes steps at random while files are going in. After each one, the list and the report have to be
+# those of a plain model, in which every file is accounted for.
+import pathlib, random, sys, tempfile
+
+sys.dont_write_bytecode = True
+import made_up
+from group_page import expect, hold_files, let_through, listed, open_group, report, unreadable
+from real_browser import doomed_tab, url
+
+luck = random.Random(1)
+
+
+class Model:
+    def __init__(self):
+        self.players, self.waiting, self.went_in, self.remarks = [], [], 0, []
+
+    def take(self, source, name):
+        if name is None:
+            self.remarks.append(f"{source} {unreadable}")
+        elif name in self.players:
+            self.remarks.append(f"{source} is already in, as {name}.")
+        else:
+            self.players.append(name)
+            self.went_in += 1
+
+    def clear_report_if_all_are_in(self):
+        if not self.waiting:
+            self.went_in, self.remarks = 0, []
+
+    def screen(self):
+        count = f"{self.went_in} player{'s' * (self.went_in != 1)} went in."
+        return self.players, [count] * (self.went_in > 0) + self.remarks
+
+
+def add_files():
+    paths = luck.sample(list(names), luck.randint(1, 3))
+    tab.choose(paths)
+    model.clear_report_if_all_are_in()
+    model.waiting += paths
+
+
+def let_one_in():
+    if model.waiting:
+        let_through(tab, 1)
+        path = model.waiting.pop(0)
+        model.take(pathlib.Path(path).name, names[path])
+
+
+def go_back_and_return():
+    tab.click("Back")
+    tab.expect("Your amber has cleared".upper())
+    model.clear_report_if_all_are_in()
+    if luck.random() < 0.5:
+        let_one_in()
+    open_group(tab)
+
+
+def remove_a_player():
+    if model.players:
+        name = model.players.pop(luck.randrange(len(model.players)))
+        tab.value_of(f"document.querySelector('[aria-label=\"Remove {name}\"]').click()")
+        model.clear_report_if_all_are_in()
+
+
+def add_own_rounds():
+    tab.click("Add my rounds")
+    tab.expect("Your name")
+    tab.call("Input.insertText", text="Gil")
+    tab.click("Add them")
+    model.clear_report_if_all_are_in()
+    model.take("Your study", "Gil")
+
+
+steps = [add_files] * 2 + [let_one_in] * 6 + [go_back_and_return, remove_a_player, add_own_rounds]
+
+with tempfile.TemporaryDirectory(ignore_cleanup_errors=True) as folder:
+    players = [f"Player {number}" for number in range(12)]
+    names = dict(zip(made_up.write_files(folder, players), players))
+    for path in [f"{folder}/bad{number}.json" for number in range(4)]:
+        pathlib.Path(path).write_text("nope")
+        names[path] = None
+
+    with doomed_tab(f"{folder}/profile", url) as tab:
+        tab.open_study(made_up.finished_study())
+        open_group(tab)
+        hold_files(tab)
+        model, taken = Model(), []
+        for step in luck.choices(steps, k=200):
+            step()
+            taken.append(step.__name__)
+            expect(lambda: (listed(tab), report(tab)), model.screen(), f" after {taken}")
