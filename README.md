@@ -46,6 +46,10 @@ It's written in Stet, whose pages are experimental. It has been tried only in Ch
 
 17. **Pictures outlast a restart of the browser's graphics.** Within two seconds of the browser being able to draw again, each is back as it was, and whatever was picked stays picked. So the needle is always drawn where it's touched. A turn that can't be drawn counts as a break, from the moment that its feather starts to fall.
 
+### Changing a group
+
+18. **Every file is accounted for.** Batches that overlap get one report, which covers every file, and one's own rounds if they're added meanwhile. While files are going in, nothing but emptying the group clears any of it. "Back" lets them go on in, and the whole report is there on returning. Once they're all in, it's cleared by adding more, removing a player or "Back". A reload drops the report, and any files that were still waiting.
+
 ## What's proved
 
 These limits apply to everything below:

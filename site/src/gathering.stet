@@ -22,12 +22,13 @@ tested claim if @results is some(shown) {
 
 pub live players = @saved.value.players
 pub live is_unsaved = @saved.has_failed
+pub live is_adding = read_files.running
 
 pub fn open() { @is_open = true }
 
 pub fn close() {
   @is_open = false
-  @reports = []
+  clear_finished_reports()
   hide_results()
 }
 
@@ -38,10 +39,19 @@ pub fn clear_amber() {
 
 fn hide_results() { @results = none }
 
-pub action add_files(files: List<File>) {
+// Whatever is done while files are going in, they all end up in one report.
+fn clear_finished_reports() {
+  if not @is_adding { @reports = [] }
+}
+
+pub fn add_files(files: List<File>) {
+  clear_finished_reports()
+  read_files(files)
+}
+
+action read_files(files: List<File>) {
   queue if running
 
-  @reports = []
   for file in files {
     text = await Files.read_text(file)
     outcome = offer(player.read_file(text else "")) catch flaw { Outcome.flawed(flaw) }
@@ -50,8 +60,9 @@ pub action add_files(files: List<File>) {
 }
 
 pub fn add_own_rounds(name: Name) {
+  clear_finished_reports()
   outcome = offer(Player(name, play.game.study.finished)) catch flaw { Outcome.flawed(flaw) }
-  @reports = [Report { source: "Your study", outcome }]
+  @reports.push(Report { source: "Your study", outcome })
 }
 
 fn offer(player: Player) -> Outcome {
@@ -69,7 +80,7 @@ pub fn remove(player: Player) {
   claim never uses play.start_over
 
   @saved.change(newest => newest.remove(player))
-  @reports = []
+  clear_finished_reports()
   hide_results()
 }
 

@@ -20,7 +20,7 @@ pub view Roster() {
   // A look at a group whose files are still going in would be a look wasted.
   live can_clear = gathering.players.size >= fewest_players
     and gathering.results is none
-    and not gathering.add_files.running
+    and not gathering.is_adding
 
   <article class="results group">
     <div class="halves">
