@@ -1,6 +1,6 @@
 #!/usr/bin/env python3
 # Does other things while a batch of files is going in, which a page test would wait for.
-import pathlib, sys, tempfile
+import pathlib, sys, tempfile, time
 
 sys.dont_write_bytecode = True
 import made_up
@@ -44,12 +44,44 @@ def the_whole_report_is_there_after_back(tab):
     expect(lambda: (count(tab), report(tab)), (80, ["80 players went in.", refusal]))
 
 
+def ask_to_empty_with_95_coming(tab, answer):
+    add_some_of(tab, good[:90])
+    tab.choose(good[90:95])
+    tab.click("Empty the group")
+    tab.click(answer)
+    expect(lambda: tab.value_of("!document.querySelector('dialog')"), True)
+    let_through(tab, 100)
+
+
+def emptying_stops_the_files(tab):
+    ask_to_empty_with_95_coming(tab, "Empty it")
+    time.sleep(2)
+    expect(lambda: (count(tab), report(tab)), (0, []))
+    tab.reload()
+    open_group(tab)
+    expect(lambda: count(tab), 0)
+    tab.choose([good[95]])
+    expect(lambda: (count(tab), report(tab)), (1, ["1 player went in."]))
+
+
+def cancelling_stops_nothing(tab):
+    ask_to_empty_with_95_coming(tab, "Cancel")
+    expect(lambda: (count(tab), report(tab)), (95, ["95 players went in."]))
+
+
+cases = [
+    batches_that_overlap_get_one_report,
+    the_whole_report_is_there_after_back,
+    emptying_stops_the_files,
+    cancelling_stops_nothing,
+]
+
 with tempfile.TemporaryDirectory(ignore_cleanup_errors=True) as folder:
     good = made_up.write_files(folder, [f"Player {number}" for number in range(96)])
     bad, refusal = f"{folder}/bad.json", f"bad.json {unreadable}"
     pathlib.Path(bad).write_text("nope")
     with doomed_tab(f"{folder}/profile", url) as tab:
-        for case in [batches_that_overlap_get_one_report, the_whole_report_is_there_after_back]:
+        for case in cases:
             start_afresh(tab)
             case(tab)
             tab.reload()
