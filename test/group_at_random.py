@@ -13,6 +13,9 @@ luck = random.Random(1)
 
 class Model:
     def __init__(self):
+        self.empty()
+
+    def empty(self):
         self.players, self.waiting, self.went_in, self.remarks = [], [], 0, []
 
     def take(self, source, name):
@@ -72,7 +75,21 @@ def add_own_rounds():
     model.take("Your study", "Gil")
 
 
-steps = [add_files] * 2 + [let_one_in] * 6 + [go_back_and_return, remove_a_player, add_own_rounds]
+def ask_to_empty():
+    if not model.players and not model.waiting:
+        return
+    is_confirmed = luck.random() < 0.5
+    tab.click("Empty the group")
+    tab.click("Empty it" if is_confirmed else "Cancel")
+    expect(lambda: tab.value_of("!document.querySelector('dialog')"), True)
+    if is_confirmed:
+        # The file that was being read still arrives.
+        let_through(tab, min(len(model.waiting), 1))
+        model.empty()
+
+
+steps = [add_files] * 2 + [let_one_in] * 6
+steps += [go_back_and_return, remove_a_player, add_own_rounds, ask_to_empty]
 
 with tempfile.TemporaryDirectory(ignore_cleanup_errors=True) as folder:
     players = [f"Player {number}" for number in range(12)]
