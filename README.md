@@ -49,6 +49,7 @@ It's written in Stet, whose pages are experimental. It has been tried only in Ch
 ### Changing a group
 
 18. **Every file is accounted for.** Batches that overlap get one report, which covers every file, and one's own rounds if they're added meanwhile. While files are going in, nothing but emptying the group clears any of it. "Back" lets them go on in, and the whole report is there on returning. Once they're all in, it's cleared by adding more, removing a player or "Back". A reload drops the report, and any files that were still waiting.
+19. **Emptying the group stops its files.** Confirming stops every file that this window has yet to add, and leaves no report. Cancelling stops nothing. It can be asked for even before the first file is in.
 
 ## What's proved
 

@@ -88,6 +88,7 @@ pub fn empty() {
   claim never uses play.save
   claim never uses play.start_over
 
+  read_files.stop()
   @saved.set(Group())
   @reports = []
   hide_results()

@@ -21,6 +21,7 @@ pub view Roster() {
   live can_clear = gathering.players.size >= fewest_players
     and gathering.results is none
     and not gathering.is_adding
+  live can_empty = not gathering.players.is_empty() or gathering.is_adding
 
   <article class="results group">
     <div class="halves">
@@ -61,9 +62,7 @@ pub view Roster() {
           <button class="primary" disabled={not @can_clear} on.click={gathering.clear_amber()}>
             "Clear the group’s amber"
           </button>
-          <button disabled={gathering.players.is_empty()} on.click={ask_to_empty()}>
-            "Empty the group"
-          </button>
+          <button disabled={not @can_empty} on.click={ask_to_empty()}>"Empty the group"</button>
         </div>
         if gathering.players.size < fewest_players {
           <small>"It takes two players or more."</small>
