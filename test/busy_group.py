@@ -4,15 +4,14 @@ import pathlib, sys, tempfile, time
 
 sys.dont_write_bytecode = True
 import made_up
-from group_page import count, expect, hold_files, let_through, open_group, report, unreadable
+from group_page import count, empty, expect, hold_files, let_through, open_group, report, unreadable
 from real_browser import doomed_tab, url
 
 
 def start_afresh(tab):
     open_group(tab)
     if count(tab) > 0:
-        tab.click("Empty the group")
-        tab.click("Empty it")
+        empty(tab)
         expect(lambda: count(tab), 0)
     tab.reload()
     open_group(tab)

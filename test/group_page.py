@@ -46,3 +46,33 @@ def hold_files(tab):
 
 def let_through(tab, files):
     tab.value_of(f"gate.allowed += {files}; gate.dispatchEvent(new Event('open'))")
+
+
+def went_in(tab):
+    return sum(int(line.split()[0]) for line in report(tab) if line.endswith(" went in."))
+
+
+def remarks(tab):
+    """What the report says of each file that didn't go in, by the file's name."""
+    return dict(line.split(" ", 1) for line in report(tab) if not line.endswith(" went in."))
+
+
+def add_at_once(batches):
+    """Each batch is a tab and its paths. They all begin at the same moment."""
+    for tab, paths in batches:
+        tab.reload()
+        open_group(tab)
+        hold_files(tab)
+        tab.choose(paths)
+    for tab, paths in batches:
+        let_through(tab, 1000)
+
+
+def wait_for_reports(batches):
+    for tab, paths in batches:
+        expect(lambda: went_in(tab) + len(remarks(tab)), len(paths))
+
+
+def empty(tab):
+    tab.click("Empty the group")
+    tab.click("Empty it")

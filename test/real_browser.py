@@ -14,17 +14,15 @@ class QuietFiles(http.server.SimpleHTTPRequestHandler):
         pass
 
 
-class Tab:
-    """A tab that's driven by the DevTools protocol, whose messages each end in a zero byte."""
+class DevTools:
+    """The DevTools protocol, whose messages each end in a zero byte."""
 
-    def __init__(self, pipe, url):
-        self.pipe, self.unread, self.sent, self.session = pipe, b"", 0, {}
-        target = self.call("Target.createTarget", url=url)
-        self.session = self.call("Target.attachToTarget", **target, flatten=True)
+    def __init__(self, pipe):
+        self.pipe, self.unread, self.sent = pipe, b"", 0
 
-    def call(self, method, **params):
+    def call(self, session, method, **params):
         self.sent += 1
-        request = {"id": self.sent, "method": method, "params": params, **self.session}
+        request = {"id": self.sent, "method": method, "params": params, **session}
         self.pipe.sendall(json.dumps(request).encode() + b"\0")
         while True:
             while b"\0" not in self.unread:
@@ -33,6 +31,18 @@ class Tab:
             reply = json.loads(message)
             if reply.get("id") == self.sent:
                 return reply.get("result", {})
+
+
+class Tab:
+    """A tab in a window of its own."""
+
+    def __init__(self, tools, url):
+        self.tools = tools
+        target = tools.call({}, "Target.createTarget", url=url, newWindow=True)
+        self.session = tools.call({}, "Target.attachToTarget", **target, flatten=True)
+
+    def call(self, method, **params):
+        return self.tools.call(self.session, method, **params)
 
     def value_of(self, script):
         return self.call("Runtime.evaluate", expression=script).get("result", {}).get("value")
@@ -78,7 +88,7 @@ def doomed_tab(profile, url):
         stdin=theirs, stderr=subprocess.DEVNULL, start_new_session=True)
     theirs.close()
     try:
-        yield Tab(ours, url)
+        yield Tab(DevTools(ours), url)
         # A save reaches the disk a moment after it's made.
         time.sleep(3)
     finally:
