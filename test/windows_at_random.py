@@ -1,0 +1,75 @@
+#!/usr/bin/env python3
+# Has three windows of different speeds change one group at once, in every way that there is. Whoever
+# is said to have gone in has to stay, unless they're taken out, and then they have to stay out.
+import pathlib, random, sys, tempfile, time
+
+sys.dont_write_bytecode = True
+import made_up
+from group_page import add_at_once, empty, expect, listed, open_group, remarks, wait_for_reports
+from real_browser import Tab, doomed_tab, url
+
+luck = random.Random(1)
+
+
+def said_to_be_in(batches):
+    """Each player goes in once at most, however many windows are given their file."""
+    wait_for_reports(batches)
+    players = []
+    for tab, paths in batches:
+        left_out = remarks(tab)
+        players += [names[path] for path in paths if pathlib.Path(path).name not in left_out]
+    assert len(set(players)) == len(players), f"Someone went in twice: {players}"
+    return players
+
+
+def expect_everywhere(players):
+    windows[2].reload()
+    open_group(windows[2])
+    for tab in windows:
+        expect(lambda: sorted(listed(tab)), sorted(players))
+
+
+def add_while_another_edits(before):
+    new = [path for path in names if names[path] not in before]
+    batches = [(tab, luck.sample(new[:20], 12)) for tab in windows[:2]]
+    add_at_once(batches)
+    removed = luck.sample(before, len(before) // 2)
+    for name in removed:
+        windows[2].value_of(f"document.querySelector('[aria-label=\"Remove {name}\"]').click()")
+    windows[2].click("Add my rounds")
+    windows[2].expect("Your name")
+    windows[2].call("Input.insertText", text="Gil")
+    windows[2].click("Add them")
+    wait_for_reports([(windows[2], ["Your study"])])
+    after = sorted(set(before) - set(removed) | {*said_to_be_in(batches), "Gil"})
+    expect_everywhere(after)
+    return after
+
+
+def add_while_another_empties(before):
+    paths = [path for path in names if names[path] not in before][:30]
+    add_at_once([(windows[0], paths)])
+    time.sleep(luck.random() / 5)
+    empty(windows[2])
+    added = said_to_be_in([(windows[0], paths)])
+    expect(lambda: set(listed(windows[0])) & set(before), set())
+
+    # Only those who came after the emptying are left.
+    after = added[len(added) - len(listed(windows[0])):]
+    expect_everywhere(after)
+    return after
+
+
+with tempfile.TemporaryDirectory(ignore_cleanup_errors=True) as folder:
+    players = [f"Player {number}" for number in range(100)]
+    names = dict(zip(made_up.write_files(folder, players), players))
+    with doomed_tab(f"{folder}/profile", url) as first:
+        first.open_study(made_up.finished_study())
+        windows = [first, Tab(first.tools, url), Tab(first.tools, url)]
+        windows[0].call("Emulation.setCPUThrottlingRate", rate=2)
+        for tab in windows:
+            open_group(tab)
+        group = []
+        for step in [add_while_another_edits, add_while_another_edits, add_while_another_empties] * 2:
+            luck.shuffle(windows)
+            group = step(group)
