@@ -50,12 +50,13 @@ It's written in Stet, whose pages are experimental. It has been tried only in Ch
 
 18. **Every file is accounted for.** Batches that overlap get one report, which covers every file, and one's own rounds if they're added meanwhile. While files are going in, nothing but emptying the group clears any of it. "Back" lets them go on in, and the whole report is there on returning. Once they're all in, it's cleared by adding more, removing a player or "Back". A reload drops the report, and any files that were still waiting.
 19. **Emptying the group stops its files.** Confirming stops every file that this window has yet to add, and leaves no report. Cancelling stops nothing. It can be asked for even before the first file is in.
+20. **Windows take turns.** A player who's said to have gone in stays until they're removed or replaced or the group is emptied, unless the page warns. Adding, removing and emptying each wait for any other window's change, a file at a time, so rule 9 and the limit of 100 hold across windows. A browser that refuses IndexedDB can't take turns, and the group then warns to use one window. A save that another window still can't see after a few seconds is taken to have been erased, and a window that was opened before this rule came takes no turns until it's reloaded.
 
 ## What's proved
 
 These limits apply to everything below:
 - The proofs cover the rules' own code, when it runs to its end. That the buttons, keys and pointer reach that code, and that the page shows its answers, are only tested.
-- They cover one tab, and don't show that a change reaches storage or stays there. Saving is only tested, and two tabs that add files at the same time can lose players (see REVIEWS.md).
+- They cover one tab, and don't show that a change reaches storage or stays there. Saving is only tested.
 - Those about the whole page assume that Stet's runtime behaves as its model says.
 
 **The steps**
@@ -92,6 +93,7 @@ These limits apply to everything below:
 - A player is added, replaces another, is already in or is refused exactly as rule 9 and the limit of 100 say. None of those loses or alters an answer in the list that the player is added to.
 - Removing a player changes nobody who stays. That it takes out only the one who was picked is only tested.
 - "Empty the group" runs only after it's been confirmed.
+- Every save of the group comes after the code that waits for a turn. That the save falls within that turn, and that turns keep windows apart, are only tested.
 - The code that adds, removes and empties never calls the code that saves or erases the study. That the two are stored apart, so that neither can overwrite the other, is only tested.
 
 **Measuring a group**
@@ -109,12 +111,14 @@ Besides what's named above:
 - How often luck fools a group. At most 5% may be told of a pull, of 1,000 groups each of 2, 10 and 30 players with mixed habits, and of 4,000 groups of 100 who share the worst habit that was found. That's a wave with eight crests, a little of which gets past the fit and adds up. It fooled 4.0% of 30,000 such groups, where the shuffles alone would allow 2%, so a limit much above 100 would need a better fit.
 - That a group's results stay hidden until they're asked for, and take three seconds at most. A script times a full group in a real Chromium, where it took 0.6 seconds.
 - That the page shows the findings of the player's own study or group, all else that's drawn and said, and the pointer and keys. Page tests play a whole round, and read back the words and the pixels of the feathers, ghosts and charts. They also try stalled frames, full or damaged storage, and tabs that miss each other's saves. A script kills a real Chromium in the middle of a round.
+- That every file is accounted for, and that emptying stops them. A script holds files back in a real Chromium, takes 200 steps at random, and compares the list and the report with a plain model after each.
+- That windows don't undo each other's changes. Scripts add, remove and empty in up to three real windows at once, and try a late save, a window that closes and a browser with no database.
 - That pictures come back. Scripts restart a real Chromium's graphics on every screen that has a canvas, and compare each one with how it looked before.
 
 After every event in those tests, the game's study has to be the one that's being saved, and a group's results have to be those of the players who are listed.
 
 ## The code
 
-In site/src, rules/ has the experiment, with no vars or views, and paint/ draws on the canvases, with a pen that comes from picture.stet. play.stet holds the game's state and gathering.stet the group's, wording.stet puts numbers into words, and views/ has the markup.
+In site/src, rules/ has the experiment, with no vars or views, and paint/ draws on the canvases, with a pen that comes from picture.stet. play.stet holds the game's state and gathering.stet the group's, turns.stet keeps windows from changing the group at once, wording.stet puts numbers into words, and views/ has the markup.
 
 The page uses Stet's look, dialog, tabs, icons, uploads and data table. It leaves out widgets/shortcuts, since its keys work one dial and a held key has to repeat for turning but not for sealing or for M. It leaves out widgets/tooltips, since a drop's story has to show on a touch screen too. It leaves out widgets/toasts, since a file's refusal has to stay until it's dealt with, and widgets/combobox, since a plain list of players shows each one's pull without any typing.

@@ -19,7 +19,22 @@ def report(tab):
 
 
 def listed(tab):
-    return texts(tab, "#listed tbody tr:has(button) > :first-child")
+    """A long list draws only the rows that are in view, so this scrolls through it."""
+    return json.loads(tab.value_of("""(async () => {
+        const names = [], rows = () => [...document.querySelectorAll("#listed tr:has(td button)")]
+        const note = () => rows().forEach(row => names[row.ariaRowIndex] = row.cells[0].textContent)
+        const total = document.querySelector("#listed table").ariaRowCount - 1
+        note()
+        for (const end of [0, -1]) {
+          for (let step = 0; step < 30 && names.flat().length < total; step++) {
+            if (end == 0 && names[2]) break
+            rows().at(end).scrollIntoView({block: "center"})
+            await new Promise(go => requestAnimationFrame(() => setTimeout(go)))
+            note()
+          }
+        }
+        return JSON.stringify(names.flat())
+    })()"""))
 
 
 def count(tab):

@@ -45,7 +45,8 @@ class Tab:
         return self.tools.call(self.session, method, **params)
 
     def value_of(self, script):
-        return self.call("Runtime.evaluate", expression=script).get("result", {}).get("value")
+        reply = self.call("Runtime.evaluate", expression=script, awaitPromise=True)
+        return reply.get("result", {}).get("value")
 
     def repeat_until_true(self, script, wanted):
         deadline = time.monotonic() + 30

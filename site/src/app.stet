@@ -6,6 +6,7 @@ import ./rules/game { Game }
 import ./rules/group { Group }
 import ./rules/robot
 import ./rules/study { Study }
+import ./turns
 import ./views/interludes { Paused, Review, Welcome }
 import ./views/naming
 import ./views/playing { Playing }
@@ -27,6 +28,11 @@ claim never uses Storage.set except [
 
 claim before Storage.set(_, _, _) {
   Study.update called or Group.add called or Group.remove called or dialog.confirm returned true
+}
+
+// Whatever is saved, unless it's a study, first waits for its turn among the windows.
+claim before Storage.set(_, _, _) {
+  turns.wait_for_turn called or Study.update called or Study.new called
 }
 
 claim never uses Group.add except [gathering.offer]

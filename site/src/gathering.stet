@@ -4,6 +4,7 @@ import ./play
 import ./rules/group { Admission, Group }
 import ./rules/player { Flaw, Name, Player }
 import ./rules/pooled { Pooled }
+import ./turns { take_turn }
 
 live saved = storage.slot("group", Group(), area: :unsent, on.outside_change: hide_results())
 
@@ -22,7 +23,7 @@ tested claim if @results is some(shown) {
 
 pub live players = @saved.value.players
 pub live is_unsaved = @saved.has_failed
-pub live is_adding = read_files.running
+pub live is_adding = read_files.running or add_own.running
 
 pub fn open() { @is_open = true }
 
@@ -54,14 +55,20 @@ action read_files(files: List<File>) {
 
   for file in files {
     text = await Files.read_text(file)
-    outcome = offer(player.read_file(text else "")) catch flaw { Outcome.flawed(flaw) }
+    outcome = await offer(player.read_file(text else "")) catch flaw { Outcome.flawed(flaw) }
     @reports.push(Report { source: Files.name(file), outcome })
   }
 }
 
 pub fn add_own_rounds(name: Name) {
   clear_finished_reports()
-  outcome = offer(Player(name, play.game.study.finished)) catch flaw { Outcome.flawed(flaw) }
+  add_own(name)
+}
+
+action add_own(name: Name) {
+  overlap if running
+
+  outcome = await offer(Player(name, play.game.study.finished)) catch flaw { Outcome.flawed(flaw) }
   @reports.push(Report { source: "Your study", outcome })
 }
 
@@ -69,27 +76,35 @@ fn offer(player: Player) -> Outcome {
   claim never uses play.save
   claim never uses play.start_over
 
-  @saved.read_again()
-  admission = @saved.change(newest => newest.add(player))
+  admission = await take_turn(() => {
+    @saved.read_again()
+    @saved.change(newest => newest.add(player))
+  })
+
   if admission is :added | :replaced(_) { hide_results() }
   :offered(player.name, admission)
 }
 
-pub fn remove(player: Player) {
+pub action remove(player: Player) {
+  overlap if running
+
   claim never uses play.save
   claim never uses play.start_over
 
-  @saved.change(newest => newest.remove(player))
   clear_finished_reports()
+  await take_turn(() => @saved.change(newest => newest.remove(player)))
   hide_results()
 }
 
-pub fn empty() {
+pub action empty() {
+  overlap if running
+
   claim never uses play.save
   claim never uses play.start_over
 
   read_files.stop()
-  @saved.set(Group())
+  add_own.stop()
   @reports = []
+  await take_turn(() => @saved.set(Group()))
   hide_results()
 }

@@ -8,6 +8,7 @@ import ../gathering { Report }
 import ../play
 import ../rules/group { most_players }
 import ../rules/pooled { fewest_players }
+import ../turns
 import ../wording
 import ./group_results { GroupResults }
 import ./naming { AddOwnRounds }
@@ -52,6 +53,10 @@ pub view Roster() {
         if gathering.is_unsaved {
           <p class="warning">
             "The group’s latest changes couldn’t be saved, so closing this tab will lose them."
+          </p>
+        } else if turns.has_failed {
+          <p class="warning">
+            "In this browser, two windows that change the group at once can lose players, so use just one."
           </p>
         }
         <p>

@@ -1,0 +1,58 @@
+#!/usr/bin/env python3
+# Checks that windows go on taking turns at a group when the browser lets them down, or else warn.
+import sys, tempfile, time
+
+sys.dont_write_bytecode = True
+import made_up
+from group_page import add_at_once, count, expect, listed, open_group, texts, went_in
+from real_browser import Tab, doomed_tab, url
+
+
+def a_late_save_is_waited_for():
+    second.value_of("""var stale = {...localStorage}, realGet = Storage.prototype.getItem
+        Storage.prototype.getItem = key => stale[key] ?? null""")
+    first.choose([paths[0]])
+    expect(lambda: went_in(first), 1)
+    second.choose([paths[1]])
+    second.value_of("void setTimeout(() => Storage.prototype.getItem = realGet, 200)")
+    expect(lambda: went_in(second), 1)
+    expect(lambda: listed(first), ["Player 0", "Player 1"])
+
+
+def an_erased_count_is_not_waited_for_long():
+    first.value_of("localStorage.removeItem('stet-account/:unsent/group.turns')")
+    started = time.monotonic()
+    first.choose(paths[2:12])
+    expect(lambda: count(first), 12)
+    print(f"Going on without the count took {time.monotonic() - started:.2f} s")
+
+
+def a_window_that_closes_holds_nobody_up():
+    doomed = Tab(first.tools, url)
+    add_at_once([(doomed, paths[12:60]), (second, paths[60:90])])
+    expect(lambda: went_in(doomed) > 2, True)
+    doomed.call("Page.close")
+    expect(lambda: went_in(second), 30)
+    expect(lambda: {*names[:15], *names[60:90]} - set(listed(second)), set())
+
+
+def a_browser_with_no_database_warns():
+    before = count(second)
+    assert texts(second, "#listed .warning") == []
+    second.value_of("indexedDB.open = () => { throw new DOMException('', 'SecurityError') }")
+    second.choose([paths[90]])
+    expect(lambda: count(second), before + 1)
+    second.expect("two windows that change the group at once can lose players")
+
+
+with tempfile.TemporaryDirectory(ignore_cleanup_errors=True) as folder:
+    names = [f"Player {number}" for number in range(91)]
+    paths = made_up.write_files(folder, names)
+    with doomed_tab(f"{folder}/profile", url) as first:
+        second = Tab(first.tools, url)
+        open_group(first)
+        open_group(second)
+        a_late_save_is_waited_for()
+        an_erased_count_is_not_waited_for_long()
+        a_window_that_closes_holds_nobody_up()
+        a_browser_with_no_database_warns()
