@@ -22,7 +22,7 @@ It's written in Stet, whose pages are experimental. It has been tried only in Ch
 3. **An effect has to beat the shuffles.** What's left of the answers is dealt out to the same steps in 999 shuffled orders. An effect is claimed only if at most 19 of those lean as hard in either direction, or 14 after a second or third round. That shares a 5% allowance for flukes among the three looks.
 4. **A break doesn't break the chain.** After a pause, a reload or a hidden tab, the last feather falls again without being recorded, so the next one still follows it. Every such warm-up is headed with its own number and the next, as in "Warm-up: feather 5, then 6". A feather that was interrupted is therefore seen twice, and is measured all the same. A long wait isn't a break, however long it is.
 5. **Each feather is seen, and then hidden.** It's covered 1.7 seconds into its turn, and the needle comes 0.9 seconds later, at a random tilt. A drag ends when its feather is sealed, so it can't carry one answer into the next. A stalled frame counts as 0.2 seconds at most.
-6. **Answers are kept.** Only "Start over" erases them, and they outlast a browser that crashes. A tab follows what other tabs have saved, and never writes over it. If a save fails, play goes on, the next answer tries again, and the pause and the results warn until one succeeds. If two tabs answer the same feather at once, only one of those answers is kept. There are two exceptions:
+6. **Answers are kept.** Only "Start over" erases them, and they outlast a browser that crashes. "Start over" also erases what other tabs have saved, even if this one never showed it. Otherwise a tab follows what other tabs have saved, and never writes over it. If a save fails, play goes on, the next answer tries again, and the pause and the results warn until one succeeds. If two tabs answer the same feather at once, only one of those answers is kept. There are two exceptions:
    - If another tab saves while this one has unsaved answers, this one keeps its own, stops following, and saves nothing more until it's reloaded or starts over. It warns of that.
    - A player whose saved study can't be read isn't told, and gets the first screen. The text is set aside under "study.unread" at the next save.
 
@@ -30,8 +30,8 @@ It's written in Stet, whose pages are experimental. It has been tried only in Ch
 
 7. **Answers leave only in a file that the player asks for.** It has every finished round, and a name of 1 to 30 characters once trimmed. A character is a Unicode code point. The example can't be saved.
 8. **Only whole, balanced rounds count.** A file is refused, by name and with its reason, if it can't be read, breaks the rule for names or rule 1, has no rounds or more than three, repeats a round, or would add a 101st player. Those chosen with it still go in. One's own rounds are judged as a file is. Names may repeat.
-9. **No round counts twice.** Rounds with the same feathers in the same order are the same round. A file that has all of a listed player's rounds and answers, followed by new rounds, replaces that player, name included. An equal or earlier copy changes nothing, and is said to be already in. Any other overlap is refused.
-10. **The group is kept as the study is,** under rule 6, but apart from it. Nothing done with a group changes anyone's answers, and "Start over" leaves the group alone. "Empty the group" asks first. A reload goes back to one's own study, with the group still there to open.
+9. **No round counts twice.** Rounds with the same feathers in the same order are the same round, and one with a feather turned end for end is a different round. A file that has all of a listed player's rounds and answers, followed by new rounds, replaces that player, name included. An equal or earlier copy changes nothing, and is said to be already in. Any other overlap is refused.
+10. **The group is kept as the study is,** under rule 6, but apart from it. Nothing done with a group changes anyone's answers, and "Start over" leaves the group alone. "Empty the group" asks first, and also erases what other tabs have saved, even if this one never showed it. Removing a player takes one click, and is final. A saved group that can't be read isn't announced. A reload goes back to one's own study, with the group still there to open.
 11. **A group's results show only when they're asked for,** and need two players. A change to the group hides them again, even one from another tab, and so does leaving it.
 12. **Each player is measured apart, and the scores are added.** Each one's habit is removed as in rule 2. The group's pull weighs every measured answer alike. The same players give the same figures, whatever their names or the order of adding, and a full group takes three seconds at most.
 13. **A group's effect has to beat shuffles that keep each answer with its player.** Each of 999 shuffles reorders every player's leans among that player's own steps. An effect is claimed only if the score isn't zero and at most 19 lean as hard, in either direction. At one look, at most 5% of groups with no pull are told of one, however their habits differ.
@@ -51,6 +51,10 @@ It's written in Stet, whose pages are experimental. It has been tried only in Ch
 18. **Every file is accounted for.** Batches that overlap get one report, which covers every file, and one's own rounds if they're added meanwhile. While files are going in, nothing but emptying the group clears any of it. "Back" lets them go on in, and the whole report is there on returning. Once they're all in, it's cleared by adding more, removing a player or "Back". A reload drops the report, and any files that were still waiting.
 19. **Emptying the group stops its files.** Confirming stops every file that this window has yet to add, and leaves no report. Cancelling stops nothing. It can be asked for even before the first file is in.
 20. **Windows take turns.** A player who's said to have gone in stays until they're removed or replaced or the group is emptied, unless the page warns. Adding, removing and emptying each wait for any other window's change, a file at a time, so rule 9 and the limit of 100 hold across windows. A browser that refuses IndexedDB can't take turns, and the group then warns to use one window. A save that another window still can't see after a few seconds is taken to have been erased, and a window that was opened before this rule came takes no turns until it's reloaded.
+
+### Small windows
+
+21. **The line of keys is hidden in short windows,** which are those up to 640 pixels high, and on touch screens. The keys still work there.
 
 ## What's proved
 
