@@ -28,7 +28,7 @@ with tempfile.TemporaryDirectory(ignore_cleanup_errors=True) as folder:
         tab.expect("100.json was refused")
         print(f"Adding the files took {time.monotonic() - started:.2f} s")
 
-    with doomed_tab(f"{folder}/profile", url) as tab:
+    with doomed_tab(f"{folder}/profile", url, alone=True) as tab:
         tab.click("Measure a group")
         tab.expect("100 of 100 players")
         seconds = seconds_to_clear(tab)

@@ -1,6 +1,6 @@
 # Serves the built site, and drives a real Chromium on it, for the scripts beside this file.
-import contextlib, functools, http.server, json, os, shutil, signal, socket, subprocess, sys
-import threading, time
+import contextlib, fcntl, functools, http.server, json, os, shutil, signal, socket, subprocess
+import sys, threading, time
 
 chromium = os.environ.get("CHROME_PATH") or shutil.which("chromium")
 if not chromium:
@@ -79,7 +79,10 @@ class Tab:
 
 
 @contextlib.contextmanager
-def doomed_tab(profile, url):
+def doomed_tab(profile, url, alone=False):
+    # Scripts run side by side, so one that times the page waits until no other has a browser open.
+    machine = open(__file__)
+    fcntl.flock(machine, fcntl.LOCK_EX if alone else fcntl.LOCK_SH)
     ours, theirs = socket.socketpair()
     ours.settimeout(60)
     # Chromium reads its commands from descriptor 3, and replies on 4.
@@ -95,6 +98,7 @@ def doomed_tab(profile, url):
     finally:
         os.killpg(browser.pid, signal.SIGKILL)
         browser.wait()
+        machine.close()
 
 
 files = functools.partial(QuietFiles, directory=os.environ["SITE"])
