@@ -3,9 +3,9 @@
 import sys, tempfile, time
 
 sys.dont_write_bytecode = True
-import made_up
-from group_page import add_at_once, count, expect, listed, open_group, texts, went_in
-from real_browser import Tab, doomed_tab, url
+from helpers import made_up
+from helpers.browser import Tab, doomed_tab, url
+from helpers.group_page import add_at_once, count, expect, listed, open_group, texts, went_in
 
 
 def a_late_save_is_waited_for():

@@ -4,9 +4,10 @@
 import pathlib, random, sys, tempfile, time
 
 sys.dont_write_bytecode = True
-import made_up
-from group_page import add_at_once, empty, expect, listed, open_group, remarks, wait_for_reports
-from real_browser import Tab, doomed_tab, url
+from helpers import made_up
+from helpers.browser import Tab, doomed_tab, url
+from helpers.group_page import add_at_once, empty, expect, listed, open_group, remarks
+from helpers.group_page import wait_for_reports
 
 luck = random.Random(1)
 

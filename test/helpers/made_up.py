@@ -1,4 +1,4 @@
-# Made-up players' answers, for the scripts beside this file.
+# Made-up players' answers.
 import json, pathlib, random
 
 luck = random.Random(1)

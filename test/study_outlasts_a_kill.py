@@ -4,7 +4,7 @@
 import sys, tempfile, time
 
 sys.dont_write_bytecode = True
-from real_browser import doomed_tab, url
+from helpers.browser import doomed_tab, url
 
 with tempfile.TemporaryDirectory(ignore_cleanup_errors=True) as profile:
     with doomed_tab(profile, url) as tab:

@@ -3,8 +3,8 @@
 import math, sys, tempfile, time
 
 sys.dont_write_bytecode = True
-import graphics
-from real_browser import doomed_tab, url
+from helpers import graphics
+from helpers.browser import doomed_tab, url
 
 # The amber, on a screen of 390 by 780.
 middle_x, middle_y, radius = 195, 335.4, 144.3

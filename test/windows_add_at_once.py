@@ -3,10 +3,10 @@
 import sys, tempfile
 
 sys.dont_write_bytecode = True
-import made_up
-from group_page import add_at_once, count, empty, expect, listed, open_group, wait_for_reports
-from group_page import went_in
-from real_browser import Tab, doomed_tab, url
+from helpers import made_up
+from helpers.browser import Tab, doomed_tab, url
+from helpers.group_page import add_at_once, count, empty, expect, listed, open_group
+from helpers.group_page import wait_for_reports, went_in
 
 
 def expect_to_gather(players, first_paths, second_paths):

@@ -3,9 +3,10 @@
 import pathlib, sys, tempfile, time
 
 sys.dont_write_bytecode = True
-import made_up
-from group_page import count, empty, expect, hold_files, let_through, open_group, report, unreadable
-from real_browser import doomed_tab, url
+from helpers import made_up
+from helpers.browser import doomed_tab, url
+from helpers.group_page import count, empty, expect, hold_files, let_through, open_group, report
+from helpers.group_page import unreadable
 
 
 def start_afresh(tab):

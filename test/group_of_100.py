@@ -4,8 +4,8 @@
 import sys, tempfile, time
 
 sys.dont_write_bytecode = True
-from made_up import write_files
-from real_browser import doomed_tab, url
+from helpers.browser import doomed_tab, url
+from helpers.made_up import write_files
 
 
 def seconds_to_clear(tab):

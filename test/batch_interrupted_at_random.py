@@ -4,9 +4,10 @@
 import pathlib, random, sys, tempfile
 
 sys.dont_write_bytecode = True
-import made_up
-from group_page import expect, hold_files, let_through, listed, open_group, report, unreadable
-from real_browser import doomed_tab, url
+from helpers import made_up
+from helpers.browser import doomed_tab, url
+from helpers.group_page import expect, hold_files, let_through, listed, open_group, report
+from helpers.group_page import unreadable
 
 luck = random.Random(1)
 

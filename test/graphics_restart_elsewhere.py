@@ -4,8 +4,8 @@
 import sys, tempfile, time
 
 sys.dont_write_bytecode = True
-import graphics
-from real_browser import doomed_tab, url
+from helpers import graphics
+from helpers.browser import doomed_tab, url
 
 
 def settled_pictures(tab, words):

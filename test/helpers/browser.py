@@ -1,4 +1,4 @@
-# Serves the built site, and drives a real Chromium on it, for the scripts beside this file.
+# Serves the built site, and drives a real Chromium on it.
 import contextlib, fcntl, functools, http.server, json, os, shutil, signal, socket, subprocess
 import sys, threading, time
 

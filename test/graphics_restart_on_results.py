@@ -3,8 +3,8 @@
 import sys, tempfile
 
 sys.dont_write_bytecode = True
-import graphics, made_up
-from real_browser import doomed_tab, url
+from helpers import graphics, made_up
+from helpers.browser import doomed_tab, url
 
 with tempfile.TemporaryDirectory(ignore_cleanup_errors=True) as folder:
     with doomed_tab(f"{folder}/profile", url) as tab:
