@@ -5,15 +5,15 @@ import pathlib, sys, tempfile, time
 sys.dont_write_bytecode = True
 from helpers import made_up
 from helpers.browser import doomed_tab, url
-from helpers.group_page import count, empty, expect, hold_files, let_through, open_group, report
-from helpers.group_page import unreadable
+from helpers.group_page import count, empty, hold_files, let_through, open_group, report, unreadable
+from helpers.waiting import wait_for
 
 
 def start_afresh(tab):
     open_group(tab)
     if count(tab) > 0:
         empty(tab)
-        expect(lambda: count(tab), 0)
+        wait_for(lambda: count(tab), 0)
     tab.reload()
     open_group(tab)
     hold_files(tab)
@@ -22,16 +22,16 @@ def start_afresh(tab):
 def add_some_of(tab, paths):
     tab.choose(paths)
     let_through(tab, 10)
-    expect(lambda: count(tab) >= 9, True)
+    wait_for(lambda: count(tab) >= 9, True)
 
 
 def batches_that_overlap_get_one_report(tab):
     add_some_of(tab, good[:90] + [bad])
     tab.choose([good[90]])
     let_through(tab, 100)
-    expect(lambda: (count(tab), report(tab)), (91, ["91 players went in.", refusal]))
+    wait_for(lambda: (count(tab), report(tab)), (91, ["91 players went in.", refusal]))
     tab.choose([good[91]])
-    expect(lambda: (count(tab), report(tab)), (92, ["1 player went in."]))
+    wait_for(lambda: (count(tab), report(tab)), (92, ["1 player went in."]))
 
 
 def the_whole_report_is_there_after_back(tab):
@@ -39,9 +39,9 @@ def the_whole_report_is_there_after_back(tab):
     tab.click("Back")
     let_through(tab, 100)
     saved = "JSON.parse(localStorage['stet-account/:unsent/group']).players.length"
-    expect(lambda: tab.value_of(saved), 80)
+    wait_for(lambda: tab.value_of(saved), 80)
     open_group(tab)
-    expect(lambda: (count(tab), report(tab)), (80, ["80 players went in.", refusal]))
+    wait_for(lambda: (count(tab), report(tab)), (80, ["80 players went in.", refusal]))
 
 
 def ask_to_empty_with_95_coming(tab, answer):
@@ -49,24 +49,24 @@ def ask_to_empty_with_95_coming(tab, answer):
     tab.choose(good[90:95])
     tab.click("Empty the group")
     tab.click(answer)
-    expect(lambda: tab.value_of("!document.querySelector('dialog')"), True)
+    wait_for(lambda: tab.value_of("!document.querySelector('dialog')"), True)
     let_through(tab, 100)
 
 
 def emptying_stops_the_files(tab):
     ask_to_empty_with_95_coming(tab, "Empty it")
     time.sleep(2)
-    expect(lambda: (count(tab), report(tab)), (0, []))
+    wait_for(lambda: (count(tab), report(tab)), (0, []))
     tab.reload()
     open_group(tab)
-    expect(lambda: count(tab), 0)
+    wait_for(lambda: count(tab), 0)
     tab.choose([good[95]])
-    expect(lambda: (count(tab), report(tab)), (1, ["1 player went in."]))
+    wait_for(lambda: (count(tab), report(tab)), (1, ["1 player went in."]))
 
 
 def cancelling_stops_nothing(tab):
     ask_to_empty_with_95_coming(tab, "Cancel")
-    expect(lambda: (count(tab), report(tab)), (95, ["95 players went in."]))
+    wait_for(lambda: (count(tab), report(tab)), (95, ["95 players went in."]))
 
 
 cases = [

@@ -6,8 +6,8 @@ import pathlib, random, sys, tempfile
 sys.dont_write_bytecode = True
 from helpers import made_up
 from helpers.browser import doomed_tab, url
-from helpers.group_page import expect, hold_files, let_through, listed, open_group, report
-from helpers.group_page import unreadable
+from helpers.group_page import hold_files, let_through, listed, open_group, report, unreadable
+from helpers.waiting import wait_for
 
 luck = random.Random(1)
 
@@ -53,7 +53,7 @@ def let_one_in():
 
 def go_back_and_return():
     tab.click("Back")
-    tab.expect("Your amber has cleared".upper())
+    tab.wait_for_text("Your amber has cleared".upper())
     model.clear_report_if_all_are_in()
     if luck.random() < 0.5:
         let_one_in()
@@ -69,7 +69,7 @@ def remove_a_player():
 
 def add_own_rounds():
     tab.click("Add my rounds")
-    tab.expect("Your name")
+    tab.wait_for_text("Your name")
     tab.call("Input.insertText", text="Gil")
     tab.click("Add them")
     model.clear_report_if_all_are_in()
@@ -82,7 +82,7 @@ def ask_to_empty():
     is_confirmed = luck.random() < 0.5
     tab.click("Empty the group")
     tab.click("Empty it" if is_confirmed else "Cancel")
-    expect(lambda: tab.value_of("!document.querySelector('dialog')"), True)
+    wait_for(lambda: tab.value_of("!document.querySelector('dialog')"), True)
     if is_confirmed:
         # The file that was being read still arrives.
         let_through(tab, min(len(model.waiting), 1))
@@ -107,4 +107,4 @@ with tempfile.TemporaryDirectory(ignore_cleanup_errors=True) as folder:
         for step in luck.choices(steps, k=200):
             step()
             taken.append(step.__name__)
-            expect(lambda: (listed(tab), report(tab)), model.screen(), f" after {taken}")
+            wait_for(lambda: (listed(tab), report(tab)), model.screen(), lambda: f"After {taken}")

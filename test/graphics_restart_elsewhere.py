@@ -9,7 +9,7 @@ from helpers.browser import doomed_tab, url
 
 
 def settled_pictures(tab, words):
-    tab.expect(words)
+    tab.wait_for_text(words)
     time.sleep(1)
     return graphics.pictures(tab)
 
@@ -27,15 +27,15 @@ with tempfile.TemporaryDirectory(ignore_cleanup_errors=True) as profile:
         tab.click("See an example")
         graphics.restart(tab)
         graphics.wait_for_amber_to_clear(tab)
-        graphics.expect_pictures(tab, example)
+        graphics.wait_for_pictures(tab, example)
 
         # While one screen gives way to another, whose canvases are made when nothing can be drawn.
         tab.value_of("""addEventListener(
             "contextlost", () => document.querySelector(".primary").click(),
             {capture: true, once: true})""")
         tab.call("Browser.crashGpuProcess")
-        tab.expect("Try one first")
-        graphics.expect_pictures(tab, welcome)
+        tab.wait_for_text("Try one first")
+        graphics.wait_for_pictures(tab, welcome)
         graphics.expect_to_survive(tab)
 
         # On a practice feather's review.
@@ -49,7 +49,7 @@ with tempfile.TemporaryDirectory(ignore_cleanup_errors=True) as profile:
         tab.click("Pause")
         paused = settled_pictures(tab, "0 of 37 feathers sealed")
         tab.click("Continue")
-        tab.expect("Turn the needle")
+        tab.wait_for_text("Turn the needle")
         graphics.restart(tab)
-        graphics.expect_pictures(tab, paused)
-        tab.expect("0 of 37 feathers sealed")
+        graphics.wait_for_pictures(tab, paused)
+        tab.wait_for_text("0 of 37 feathers sealed")

@@ -16,7 +16,7 @@ def on_amber(degrees, distance):
 
 
 def expect_needle_at_touch(tab, degrees, name):
-    tab.expect("Turn the needle")
+    tab.wait_for_text("Turn the needle")
     x, y = on_amber(degrees, radius * 0.9)
     tab.call("Input.dispatchTouchEvent", type="touchStart", touchPoints=[{"x": x, "y": y}])
     tab.call("Input.dispatchTouchEvent", type="touchEnd", touchPoints=[])
@@ -38,7 +38,7 @@ with tempfile.TemporaryDirectory(ignore_cleanup_errors=True) as profile:
         tab.click("Begin")
         tab.click("Seal it")
         tab.click("Pause")
-        tab.expect("1 of 37 feathers sealed")
+        tab.wait_for_text("1 of 37 feathers sealed")
         time.sleep(1)
         study = saved_study(tab)
         graphics.expect_to_survive(tab)

@@ -12,16 +12,16 @@ with tempfile.TemporaryDirectory(ignore_cleanup_errors=True) as folder:
         tab.open_study(made_up.finished_study())
         graphics.wait_for_amber_to_clear(tab)
         tab.value_of("document.querySelector('[aria-label=\"Feather 12\"]').click()")
-        tab.expect("Feather 12 lay")
+        tab.wait_for_text("Feather 12 lay")
         assert len(graphics.pictures(tab)) == 7
         graphics.expect_to_survive(tab)
         graphics.expect_to_survive(tab)
 
         tab.click("Measure a group")
-        tab.expect("0 of 100 players")
+        tab.wait_for_text("0 of 100 players")
         tab.choose(made_up.write_files(folder, ["Ann", "Ben", "Cal"]))
         tab.click("Clear the group’s amber")
-        tab.expect("Each player’s own pull")
+        tab.wait_for_text("Each player’s own pull")
         tab.value_of("""var list = document.querySelector("#group-results select")
             list.value = 2
             list.dispatchEvent(new Event("input", {bubbles: true}))

@@ -11,7 +11,7 @@ from helpers.made_up import write_files
 def seconds_to_clear(tab):
     started = time.monotonic()
     tab.click("Clear the group’s amber")
-    tab.expect("10,800")
+    tab.wait_for_text("10,800")
     tab.repeat_until_true("document.querySelector('#pulls').width != 300", "the picture of pulls")
     tab.call("Page.captureScreenshot")
     return time.monotonic() - started
@@ -22,15 +22,15 @@ with tempfile.TemporaryDirectory(ignore_cleanup_errors=True) as folder:
 
     with doomed_tab(f"{folder}/profile", url) as tab:
         tab.click("Measure a group")
-        tab.expect("0 of 100 players")
+        tab.wait_for_text("0 of 100 players")
         started = time.monotonic()
         tab.choose(paths)
-        tab.expect("100.json was refused")
+        tab.wait_for_text("100.json was refused")
         print(f"Adding the files took {time.monotonic() - started:.2f} s")
 
     with doomed_tab(f"{folder}/profile", url, alone=True) as tab:
         tab.click("Measure a group")
-        tab.expect("100 of 100 players")
+        tab.wait_for_text("100 of 100 players")
         seconds = seconds_to_clear(tab)
         print(f"The results took {seconds:.2f} s")
         if seconds > 3:

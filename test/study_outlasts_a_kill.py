@@ -11,16 +11,16 @@ with tempfile.TemporaryDirectory(ignore_cleanup_errors=True) as profile:
         tab.click("Begin")
         for _ in range(3):
             tab.click("Seal it")
-        tab.expect("Feather 4 of 37")
+        tab.wait_for_text("Feather 4 of 37")
 
     with doomed_tab(profile, url) as tab:
-        tab.expect("3 of 37 feathers sealed")
+        tab.wait_for_text("3 of 37 feathers sealed")
         tab.click("Start over")
         tab.click("Melt it")
-        tab.expect("Try one first")
+        tab.wait_for_text("Try one first")
 
     # Nor do melted answers come back, once the page has had time to restore what it can.
     with doomed_tab(profile, url) as tab:
-        tab.expect("Try one first")
+        tab.wait_for_text("Try one first")
         time.sleep(2)
-        tab.expect("Try one first")
+        tab.wait_for_text("Try one first")

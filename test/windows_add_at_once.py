@@ -5,22 +5,24 @@ import sys, tempfile
 sys.dont_write_bytecode = True
 from helpers import made_up
 from helpers.browser import Tab, doomed_tab, url
-from helpers.group_page import add_at_once, count, empty, expect, listed, open_group
-from helpers.group_page import wait_for_reports, went_in
+from helpers.group_page import add_at_once, count, empty, listed, open_group, wait_for_reports
+from helpers.group_page import went_in
+from helpers.waiting import wait_for
 
 
 def expect_to_gather(players, first_paths, second_paths):
     batches = [(first, first_paths), (second, second_paths)]
     add_at_once(batches)
     wait_for_reports(batches)
-    expect(lambda: (went_in(first) + went_in(second), count(first), count(second)), (players,) * 3)
+    wait_for(lambda: (went_in(first) + went_in(second), count(first), count(second)),
+             (players,) * 3)
     names = listed(first)
     assert len(set(names)) == players and listed(second) == names
     second.reload()
     open_group(second)
     assert listed(second) == names
     empty(first)
-    expect(lambda: count(second), 0)
+    wait_for(lambda: count(second), 0)
 
 
 with tempfile.TemporaryDirectory(ignore_cleanup_errors=True) as folder:

@@ -6,8 +6,8 @@ import pathlib, random, sys, tempfile, time
 sys.dont_write_bytecode = True
 from helpers import made_up
 from helpers.browser import Tab, doomed_tab, url
-from helpers.group_page import add_at_once, empty, expect, listed, open_group, remarks
-from helpers.group_page import wait_for_reports
+from helpers.group_page import add_at_once, empty, listed, open_group, remarks, wait_for_reports
+from helpers.waiting import wait_for
 
 luck = random.Random(1)
 
@@ -27,7 +27,7 @@ def expect_everywhere(players):
     windows[2].reload()
     open_group(windows[2])
     for tab in windows:
-        expect(lambda: sorted(listed(tab)), sorted(players))
+        wait_for(lambda: sorted(listed(tab)), sorted(players))
 
 
 def add_while_another_edits(before):
@@ -38,7 +38,7 @@ def add_while_another_edits(before):
     for name in removed:
         windows[2].value_of(f"document.querySelector('[aria-label=\"Remove {name}\"]').click()")
     windows[2].click("Add my rounds")
-    windows[2].expect("Your name")
+    windows[2].wait_for_text("Your name")
     windows[2].call("Input.insertText", text="Gil")
     windows[2].click("Add them")
     wait_for_reports([(windows[2], ["Your study"])])
@@ -53,7 +53,7 @@ def add_while_another_empties(before):
     time.sleep(luck.random() / 5)
     empty(windows[2])
     added = said_to_be_in([(windows[0], paths)])
-    expect(lambda: set(listed(windows[0])) & set(before), set())
+    wait_for(lambda: set(listed(windows[0])) & set(before), set())
 
     # Only those who came after the emptying are left.
     after = added[len(added) - len(listed(windows[0])):]

@@ -5,35 +5,36 @@ import sys, tempfile, time
 sys.dont_write_bytecode = True
 from helpers import made_up
 from helpers.browser import Tab, doomed_tab, url
-from helpers.group_page import add_at_once, count, expect, listed, open_group, texts, went_in
+from helpers.group_page import add_at_once, count, listed, open_group, texts, went_in
+from helpers.waiting import wait_for
 
 
 def a_late_save_is_waited_for():
     second.value_of("""var stale = {...localStorage}, realGet = Storage.prototype.getItem
         Storage.prototype.getItem = key => stale[key] ?? null""")
     first.choose([paths[0]])
-    expect(lambda: went_in(first), 1)
+    wait_for(lambda: went_in(first), 1)
     second.choose([paths[1]])
     second.value_of("void setTimeout(() => Storage.prototype.getItem = realGet, 200)")
-    expect(lambda: went_in(second), 1)
-    expect(lambda: listed(first), ["Player 0", "Player 1"])
+    wait_for(lambda: went_in(second), 1)
+    wait_for(lambda: listed(first), ["Player 0", "Player 1"])
 
 
 def an_erased_count_is_not_waited_for_long():
     first.value_of("localStorage.removeItem('stet-account/:unsent/group.turns')")
     started = time.monotonic()
     first.choose(paths[2:12])
-    expect(lambda: count(first), 12)
+    wait_for(lambda: count(first), 12)
     print(f"Going on without the count took {time.monotonic() - started:.2f} s")
 
 
 def a_window_that_closes_holds_nobody_up():
     doomed = Tab(first.tools, url)
     add_at_once([(doomed, paths[12:60]), (second, paths[60:90])])
-    expect(lambda: went_in(doomed) > 2, True)
+    wait_for(lambda: went_in(doomed) > 2, True)
     doomed.call("Page.close")
-    expect(lambda: went_in(second), 30)
-    expect(lambda: {*names[:15], *names[60:90]} - set(listed(second)), set())
+    wait_for(lambda: went_in(second), 30)
+    wait_for(lambda: {*names[:15], *names[60:90]} - set(listed(second)), set())
 
 
 def a_browser_with_no_database_warns():
@@ -41,8 +42,8 @@ def a_browser_with_no_database_warns():
     assert texts(second, "#listed .warning") == []
     second.value_of("indexedDB.open = () => { throw new DOMException('', 'SecurityError') }")
     second.choose([paths[90]])
-    expect(lambda: count(second), before + 1)
-    second.expect("two windows that change the group at once can lose players")
+    wait_for(lambda: count(second), before + 1)
+    second.wait_for_text("two windows that change the group at once can lose players")
 
 
 with tempfile.TemporaryDirectory(ignore_cleanup_errors=True) as folder:

@@ -2,6 +2,8 @@
 import contextlib, fcntl, functools, http.server, json, os, shutil, signal, socket, subprocess
 import sys, threading, time
 
+from .waiting import wait_for
+
 chromium = os.environ.get("CHROME_PATH") or shutil.which("chromium")
 if not chromium:
     with open(os.environ["SKIP_FILE"], "w") as reason:
@@ -48,14 +50,14 @@ class Tab:
         reply = self.call("Runtime.evaluate", expression=script, awaitPromise=True)
         return reply.get("result", {}).get("value")
 
-    def repeat_until_true(self, script, wanted):
-        deadline = time.monotonic() + 30
-        while not self.value_of(script):
-            if time.monotonic() > deadline:
-                sys.exit(f"Expected {wanted!r} in {self.value_of('document.body.innerText')!r}")
-            time.sleep(0.1)
+    def words(self):
+        return self.value_of("document.body.innerText")
 
-    def expect(self, text):
+    def repeat_until_true(self, script, what):
+        wait_for(lambda: bool(self.value_of(script)), True,
+                 lambda: f"That was waiting for {what!r} in {self.words()!r}")
+
+    def wait_for_text(self, text):
         self.repeat_until_true(f"document.body.innerText.includes({json.dumps(text)})", text)
 
     def click(self, label):

@@ -1,5 +1,7 @@
 # Restarts a real Chromium's graphics, which a page test can't do, and looks at what's drawn.
-import json, sys, time
+import json
+
+from .waiting import wait_for
 
 # For each canvas, the color of each square in a grid that's laid over it. The stage's clouds drift,
 # so only its opacity counts.
@@ -32,31 +34,24 @@ def restart(tab):
         .every(canvas => !canvas.getContext("2d").isContextLost())""", "the graphics to restart")
 
 
-def expect_pictures(tab, wanted):
+def wait_for_pictures(tab, wanted):
     """They have two seconds to come."""
-    deadline = time.monotonic() + 2
-    while True:
-        is_last_look = time.monotonic() > deadline
+    def wrong():
         shown = pictures(tab)
-        wrong = [name for name in wanted | shown if shown.get(name) != wanted.get(name)]
-        if not wrong:
-            return
-        if is_last_look:
-            sys.exit(f"These pictures aren't as they were: {', '.join(wrong)}")
-        time.sleep(0.1)
+        return [name for name in wanted | shown if shown.get(name) != wanted.get(name)]
+
+    wait_for(wrong, [], lambda: "Those pictures aren't as they were.", seconds=2, every=0.1)
 
 
 def expect_to_survive(tab):
     """Every picture and word on the screen is the same after a restart."""
-    before, words = pictures(tab), tab.value_of("document.body.innerText")
+    before, words = pictures(tab), tab.words()
     assert any(any(levels) for levels in before.values()), "Nothing is drawn"
     restart(tab)
-    expect_pictures(tab, before)
-    assert tab.value_of("document.body.innerText") == words
+    wait_for_pictures(tab, before)
+    assert tab.words() == words
 
 
 def wait_for_amber_to_clear(tab):
-    deadline = time.monotonic() + 30
-    while any(pictures(tab).get("cloud", [1])):
-        assert time.monotonic() < deadline, "The amber never cleared"
-        time.sleep(0.2)
+    wait_for(lambda: any(pictures(tab).get("cloud", [1])), False,
+             lambda: "The amber never cleared.", every=0.2)

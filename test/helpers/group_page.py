@@ -1,12 +1,14 @@
 # Works the screen where a group is gathered, in a real Chromium.
-import json, sys, time
+import json
+
+from .waiting import wait_for
 
 unreadable = "was refused. It can’t be read as a player’s answers."
 
 
 def open_group(tab):
     tab.click("Measure a group")
-    tab.expect("of 100 players")
+    tab.wait_for_text("of 100 players")
 
 
 def texts(tab, selector):
@@ -39,14 +41,6 @@ def listed(tab):
 
 def count(tab):
     return int(texts(tab, "#listed h2")[0].split()[0])
-
-
-def expect(read, wanted, context=""):
-    deadline = time.monotonic() + 30
-    while (found := read()) != wanted:
-        if time.monotonic() > deadline:
-            sys.exit(f"Expected {wanted}, but found {found}{context}")
-        time.sleep(0.02)
 
 
 def hold_files(tab):
@@ -85,7 +79,7 @@ def add_at_once(batches):
 
 def wait_for_reports(batches):
     for tab, paths in batches:
-        expect(lambda: went_in(tab) + len(remarks(tab)), len(paths))
+        wait_for(lambda: went_in(tab) + len(remarks(tab)), len(paths))
 
 
 def empty(tab):
