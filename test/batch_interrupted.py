@@ -1,6 +1,6 @@
 #!/usr/bin/env python3
 # Does other things while a batch of files is going in, which a page test would wait for.
-import pathlib, sys, tempfile, time
+import json, pathlib, sys, tempfile, time
 
 sys.dont_write_bytecode = True
 from helpers import made_up
@@ -38,8 +38,7 @@ def the_whole_report_is_there_after_back(tab):
     add_some_of(tab, [bad] + good[:80])
     tab.click("Back")
     let_through(tab, 100)
-    saved = "JSON.parse(localStorage['stet-account/:unsent/group']).players.length"
-    wait_for(lambda: tab.value_of(saved), 80)
+    wait_for(lambda: len(json.loads(tab.saved("group"))["players"]), 80)
     open_group(tab)
     wait_for(lambda: (count(tab), report(tab)), (80, ["80 players went in.", refusal]))
 
@@ -47,9 +46,7 @@ def the_whole_report_is_there_after_back(tab):
 def ask_to_empty_with_95_coming(tab, answer):
     add_some_of(tab, good[:90])
     tab.choose(good[90:95])
-    tab.click("Empty the group")
-    tab.click(answer)
-    wait_for(lambda: tab.value_of("!document.querySelector('dialog')"), True)
+    empty(tab, answer)
     let_through(tab, 100)
 
 

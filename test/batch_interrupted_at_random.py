@@ -6,7 +6,8 @@ import pathlib, random, sys, tempfile
 sys.dont_write_bytecode = True
 from helpers import made_up
 from helpers.browser import doomed_tab, url
-from helpers.group_page import hold_files, let_through, listed, open_group, report, unreadable
+from helpers.group_page import add_own_rounds, empty, hold_files, let_through, listed, open_group
+from helpers.group_page import remove, report, unreadable
 from helpers.waiting import wait_for
 
 luck = random.Random(1)
@@ -63,15 +64,12 @@ def go_back_and_return():
 def remove_a_player():
     if model.players:
         name = model.players.pop(luck.randrange(len(model.players)))
-        tab.value_of(f"document.querySelector('[aria-label=\"Remove {name}\"]').click()")
+        remove(tab, name)
         model.clear_report_if_all_are_in()
 
 
-def add_own_rounds():
-    tab.click("Add my rounds")
-    tab.wait_for_text("Your name")
-    tab.call("Input.insertText", text="Gil")
-    tab.click("Add them")
+def add_own_rounds_as_gil():
+    add_own_rounds(tab, "Gil")
     model.clear_report_if_all_are_in()
     model.take("Your study", "Gil")
 
@@ -80,9 +78,7 @@ def ask_to_empty():
     if not model.players and not model.waiting:
         return
     is_confirmed = luck.random() < 0.5
-    tab.click("Empty the group")
-    tab.click("Empty it" if is_confirmed else "Cancel")
-    wait_for(lambda: tab.value_of("!document.querySelector('dialog')"), True)
+    empty(tab, "Empty it" if is_confirmed else "Cancel")
     if is_confirmed:
         # The file that was being read still arrives.
         let_through(tab, min(len(model.waiting), 1))
@@ -90,7 +86,7 @@ def ask_to_empty():
 
 
 steps = [add_files] * 2 + [let_one_in] * 6
-steps += [go_back_and_return, remove_a_player, add_own_rounds, ask_to_empty]
+steps += [go_back_and_return, remove_a_player, add_own_rounds_as_gil, ask_to_empty]
 
 with tempfile.TemporaryDirectory(ignore_cleanup_errors=True) as folder:
     players = [f"Player {number}" for number in range(12)]

@@ -28,10 +28,6 @@ def expect_needle_at_touch(tab, degrees, name):
     tab.repeat_until_true(f"{bead} == '255,243,214,255'", f"a needle that's drawn {name}")
 
 
-def saved_study(tab):
-    return tab.value_of("localStorage['stet-account/:unsent/study']")
-
-
 with tempfile.TemporaryDirectory(ignore_cleanup_errors=True) as profile:
     with doomed_tab(profile, url) as tab:
         graphics.use_phone(tab)
@@ -40,9 +36,9 @@ with tempfile.TemporaryDirectory(ignore_cleanup_errors=True) as profile:
         tab.click("Pause")
         tab.wait_for_text("1 of 37 feathers sealed")
         time.sleep(1)
-        study = saved_study(tab)
+        study = tab.saved("study")
         graphics.expect_to_survive(tab)
         tab.click("Continue")
         expect_needle_at_touch(tab, 180, "upright")
         expect_needle_at_touch(tab, 90, "level")
-        assert study and saved_study(tab) == study
+        assert study and tab.saved("study") == study

@@ -5,6 +5,7 @@ import sys, tempfile
 sys.dont_write_bytecode = True
 from helpers import graphics, made_up
 from helpers.browser import doomed_tab, url
+from helpers.group_page import count, open_group
 
 with tempfile.TemporaryDirectory(ignore_cleanup_errors=True) as folder:
     with doomed_tab(f"{folder}/profile", url) as tab:
@@ -17,8 +18,8 @@ with tempfile.TemporaryDirectory(ignore_cleanup_errors=True) as folder:
         graphics.expect_to_survive(tab)
         graphics.expect_to_survive(tab)
 
-        tab.click("Measure a group")
-        tab.wait_for_text("0 of 100 players")
+        open_group(tab)
+        assert count(tab) == 0
         tab.choose(made_up.write_files(folder, ["Ann", "Ben", "Cal"]))
         tab.click("Clear the group’s amber")
         tab.wait_for_text("Each player’s own pull")

@@ -5,6 +5,7 @@ import sys, tempfile, time
 
 sys.dont_write_bytecode = True
 from helpers.browser import doomed_tab, url
+from helpers.group_page import count, open_group
 from helpers.made_up import write_files
 
 
@@ -21,15 +22,15 @@ with tempfile.TemporaryDirectory(ignore_cleanup_errors=True) as folder:
     paths = write_files(folder, ["🪶" * 30] * 101)
 
     with doomed_tab(f"{folder}/profile", url) as tab:
-        tab.click("Measure a group")
-        tab.wait_for_text("0 of 100 players")
+        open_group(tab)
+        assert count(tab) == 0
         started = time.monotonic()
         tab.choose(paths)
         tab.wait_for_text("100.json was refused")
         print(f"Adding the files took {time.monotonic() - started:.2f} s")
 
     with doomed_tab(f"{folder}/profile", url, alone=True) as tab:
-        tab.click("Measure a group")
+        open_group(tab)
         tab.wait_for_text("100 of 100 players")
         seconds = seconds_to_clear(tab)
         print(f"The results took {seconds:.2f} s")

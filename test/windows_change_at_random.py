@@ -6,7 +6,8 @@ import pathlib, random, sys, tempfile, time
 sys.dont_write_bytecode = True
 from helpers import made_up
 from helpers.browser import Tab, doomed_tab, url
-from helpers.group_page import add_at_once, empty, listed, open_group, remarks, wait_for_reports
+from helpers.group_page import add_at_once, add_own_rounds, empty, listed, open_group, remarks
+from helpers.group_page import remove, wait_for_reports
 from helpers.waiting import wait_for
 
 luck = random.Random(1)
@@ -36,11 +37,8 @@ def add_while_another_edits(before):
     add_at_once(batches)
     removed = luck.sample(before, len(before) // 2)
     for name in removed:
-        windows[2].value_of(f"document.querySelector('[aria-label=\"Remove {name}\"]').click()")
-    windows[2].click("Add my rounds")
-    windows[2].wait_for_text("Your name")
-    windows[2].call("Input.insertText", text="Gil")
-    windows[2].click("Add them")
+        remove(windows[2], name)
+    add_own_rounds(windows[2], "Gil")
     wait_for_reports([(windows[2], ["Your study"])])
     after = sorted(set(before) - set(removed) | {*said_to_be_in(batches), "Gil"})
     expect_everywhere(after)

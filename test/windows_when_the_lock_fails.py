@@ -21,7 +21,7 @@ def a_late_save_is_waited_for():
 
 
 def an_erased_count_is_not_waited_for_long():
-    first.value_of("localStorage.removeItem('stet-account/:unsent/group.turns')")
+    first.erase("group.turns")
     started = time.monotonic()
     first.choose(paths[2:12])
     wait_for(lambda: count(first), 12)

@@ -35,6 +35,11 @@ class DevTools:
                 return reply.get("result", {})
 
 
+def storage_entry(key):
+    """JavaScript for the place where the page keeps what it saves under this key."""
+    return f"localStorage['stet-account/:unsent/{key}']"
+
+
 class Tab:
     """A tab in a window of its own."""
 
@@ -76,8 +81,14 @@ class Tab:
 
     def open_study(self, text):
         self.repeat_until_true("!!document.querySelector('h1')", "the page")
-        self.value_of(f"localStorage['stet-account/:unsent/study'] = {json.dumps(text)}")
+        self.value_of(f"{storage_entry('study')} = {json.dumps(text)}")
         self.reload()
+
+    def saved(self, key):
+        return self.value_of(storage_entry(key))
+
+    def erase(self, key):
+        self.value_of(f"delete {storage_entry(key)}")
 
 
 @contextlib.contextmanager

@@ -82,6 +82,18 @@ def wait_for_reports(batches):
         wait_for(lambda: went_in(tab) + len(remarks(tab)), len(paths))
 
 
-def empty(tab):
+def add_own_rounds(tab, name):
+    tab.click("Add my rounds")
+    tab.wait_for_text("Your name")
+    tab.call("Input.insertText", text=name)
+    tab.click("Add them")
+
+
+def remove(tab, name):
+    tab.value_of(f"document.querySelector('[aria-label=\"Remove {name}\"]').click()")
+
+
+def empty(tab, answer="Empty it"):
     tab.click("Empty the group")
-    tab.click("Empty it")
+    tab.click(answer)
+    tab.repeat_until_true("!document.querySelector('dialog')", "the question to close")
