@@ -1,10 +1,9 @@
-#!/usr/bin/env python3
+#!/usr/bin/env -S python3 -B
 # Does other things while a batch of files is going in, which a page test would wait for.
-import json, pathlib, sys, tempfile, time
+import json, time
 
-sys.dont_write_bytecode = True
 from helpers import made_up
-from helpers.browser import doomed_tab, url
+from helpers.browser import fresh_tab
 from helpers.group_page import count, empty, hold_files, let_through, open_group, report, unreadable
 from helpers.waiting import wait_for
 
@@ -73,12 +72,11 @@ cases = [
     cancelling_stops_nothing,
 ]
 
-with tempfile.TemporaryDirectory(ignore_cleanup_errors=True) as folder:
-    good = made_up.write_files(folder, [f"Player {number}" for number in range(96)])
-    bad, refusal = f"{folder}/bad.json", f"bad.json {unreadable}"
-    pathlib.Path(bad).write_text("nope")
-    with doomed_tab(f"{folder}/profile", url) as tab:
-        for case in cases:
-            start_afresh(tab)
-            case(tab)
-            tab.reload()
+good = made_up.write_players([f"Player {number}" for number in range(96)])
+bad, refusal = made_up.write_file("bad.json", "nope"), f"bad.json {unreadable}"
+
+with fresh_tab() as tab:
+    for case in cases:
+        start_afresh(tab)
+        case(tab)
+        tab.reload()

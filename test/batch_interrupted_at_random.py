@@ -1,11 +1,10 @@
-#!/usr/bin/env python3
+#!/usr/bin/env -S python3 -B
 # Takes steps at random while files are going in. After each one, the list and the report have to be
 # those of a plain model, in which every file is accounted for.
-import pathlib, random, sys, tempfile
+import pathlib, random
 
-sys.dont_write_bytecode = True
 from helpers import made_up
-from helpers.browser import doomed_tab, url
+from helpers.browser import fresh_tab
 from helpers.group_page import add_own_rounds, empty, hold_files, let_through, listed, open_group
 from helpers.group_page import remove, report, unreadable
 from helpers.waiting import wait_for
@@ -88,19 +87,16 @@ def ask_to_empty():
 steps = [add_files] * 2 + [let_one_in] * 6
 steps += [go_back_and_return, remove_a_player, add_own_rounds_as_gil, ask_to_empty]
 
-with tempfile.TemporaryDirectory(ignore_cleanup_errors=True) as folder:
-    players = [f"Player {number}" for number in range(12)]
-    names = dict(zip(made_up.write_files(folder, players), players))
-    for path in [f"{folder}/bad{number}.json" for number in range(4)]:
-        pathlib.Path(path).write_text("nope")
-        names[path] = None
+players = [f"Player {number}" for number in range(12)]
+names = dict(zip(made_up.write_players(players), players))
+names |= {made_up.write_file(f"bad{number}.json", "nope"): None for number in range(4)}
 
-    with doomed_tab(f"{folder}/profile", url) as tab:
-        tab.open_study(made_up.finished_study())
-        open_group(tab)
-        hold_files(tab)
-        model, taken = Model(), []
-        for step in luck.choices(steps, k=200):
-            step()
-            taken.append(step.__name__)
-            wait_for(lambda: (listed(tab), report(tab)), model.screen(), lambda: f"After {taken}")
+with fresh_tab() as tab:
+    tab.open_study(made_up.finished_study())
+    open_group(tab)
+    hold_files(tab)
+    model, taken = Model(), []
+    for step in luck.choices(steps, k=200):
+        step()
+        taken.append(step.__name__)
+        wait_for(lambda: (listed(tab), report(tab)), model.screen(), lambda: f"After {taken}")

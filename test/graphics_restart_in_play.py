@@ -1,10 +1,9 @@
-#!/usr/bin/env python3
+#!/usr/bin/env -S python3 -B
 # Restarts the graphics during a round on a phone, and checks that the needle is where it's touched.
-import math, sys, tempfile, time
+import math, time
 
-sys.dont_write_bytecode = True
 from helpers import graphics
-from helpers.browser import doomed_tab, url
+from helpers.browser import fresh_tab
 
 # The amber, on a screen of 390 by 780.
 middle_x, middle_y, radius = 195, 335.4, 144.3
@@ -28,17 +27,16 @@ def expect_needle_at_touch(tab, degrees, name):
     tab.repeat_until_true(f"{bead} == '255,243,214,255'", f"a needle that's drawn {name}")
 
 
-with tempfile.TemporaryDirectory(ignore_cleanup_errors=True) as profile:
-    with doomed_tab(profile, url) as tab:
-        graphics.use_phone(tab)
-        tab.click("Begin")
-        tab.click("Seal it")
-        tab.click("Pause")
-        tab.wait_for_text("1 of 37 feathers sealed")
-        time.sleep(1)
-        study = tab.saved("study")
-        graphics.expect_to_survive(tab)
-        tab.click("Continue")
-        expect_needle_at_touch(tab, 180, "upright")
-        expect_needle_at_touch(tab, 90, "level")
-        assert study and tab.saved("study") == study
+with fresh_tab() as tab:
+    graphics.use_phone(tab)
+    tab.click("Begin")
+    tab.click("Seal it")
+    tab.click("Pause")
+    tab.wait_for_text("1 of 37 feathers sealed")
+    time.sleep(1)
+    study = tab.saved("study")
+    graphics.expect_to_survive(tab)
+    tab.click("Continue")
+    expect_needle_at_touch(tab, 180, "upright")
+    expect_needle_at_touch(tab, 90, "level")
+    assert study and tab.saved("study") == study

@@ -1,32 +1,28 @@
-#!/usr/bin/env python3
+#!/usr/bin/env -S python3 -B
 # Restarts the graphics on a player's results and a group's, and checks that they all come back.
-import sys, tempfile
-
-sys.dont_write_bytecode = True
 from helpers import graphics, made_up
-from helpers.browser import doomed_tab, url
+from helpers.browser import fresh_tab
 from helpers.group_page import count, open_group
 
-with tempfile.TemporaryDirectory(ignore_cleanup_errors=True) as folder:
-    with doomed_tab(f"{folder}/profile", url) as tab:
-        graphics.use_phone(tab)
-        tab.open_study(made_up.finished_study())
-        graphics.wait_for_amber_to_clear(tab)
-        tab.value_of("document.querySelector('[aria-label=\"Feather 12\"]').click()")
-        tab.wait_for_text("Feather 12 lay")
-        assert len(graphics.pictures(tab)) == 7
-        graphics.expect_to_survive(tab)
-        graphics.expect_to_survive(tab)
+with fresh_tab() as tab:
+    graphics.use_phone(tab)
+    tab.open_study(made_up.finished_study())
+    graphics.wait_for_amber_to_clear(tab)
+    tab.value_of("document.querySelector('[aria-label=\"Feather 12\"]').click()")
+    tab.wait_for_text("Feather 12 lay")
+    assert len(graphics.pictures(tab)) == 7
+    graphics.expect_to_survive(tab)
+    graphics.expect_to_survive(tab)
 
-        open_group(tab)
-        assert count(tab) == 0
-        tab.choose(made_up.write_files(folder, ["Ann", "Ben", "Cal"]))
-        tab.click("Clear the group’s amber")
-        tab.wait_for_text("Each player’s own pull")
-        tab.value_of("""var list = document.querySelector("#group-results select")
-            list.value = 2
-            list.dispatchEvent(new Event("input", {bubbles: true}))
-            list.dispatchEvent(new Event("change", {bubbles: true}))""")
-        graphics.wait_for_amber_to_clear(tab)
-        graphics.expect_to_survive(tab)
-        assert tab.value_of("document.querySelector('#group-results select').value") == "2"
+    open_group(tab)
+    assert count(tab) == 0
+    tab.choose(made_up.write_players(["Ann", "Ben", "Cal"]))
+    tab.click("Clear the group’s amber")
+    tab.wait_for_text("Each player’s own pull")
+    tab.value_of("""var list = document.querySelector("#group-results select")
+        list.value = 2
+        list.dispatchEvent(new Event("input", {bubbles: true}))
+        list.dispatchEvent(new Event("change", {bubbles: true}))""")
+    graphics.wait_for_amber_to_clear(tab)
+    graphics.expect_to_survive(tab)
+    assert tab.value_of("document.querySelector('#group-results select').value") == "2"

@@ -1,12 +1,11 @@
-#!/usr/bin/env python3
-# Chooses a full group's files in a real Chromium, times its results by a real clock, and checks that
-# the group outlasts a killed browser.
-import sys, tempfile, time
+#!/usr/bin/env -S python3 -B
+# Chooses a full group's files in a real Chromium, times its results by a real clock, and checks
+# that the group outlasts a killed browser.
+import sys, time
 
-sys.dont_write_bytecode = True
-from helpers.browser import doomed_tab, url
+from helpers import made_up
+from helpers.browser import new_profile, tab_until_killed
 from helpers.group_page import count, open_group
-from helpers.made_up import write_files
 
 
 def seconds_to_clear(tab):
@@ -18,10 +17,10 @@ def seconds_to_clear(tab):
     return time.monotonic() - started
 
 
-with tempfile.TemporaryDirectory(ignore_cleanup_errors=True) as folder:
-    paths = write_files(folder, ["🪶" * 30] * 101)
+paths = made_up.write_players(["🪶" * 30] * 101)
 
-    with doomed_tab(f"{folder}/profile", url) as tab:
+with new_profile() as profile:
+    with tab_until_killed(profile) as tab:
         open_group(tab)
         assert count(tab) == 0
         started = time.monotonic()
@@ -29,7 +28,7 @@ with tempfile.TemporaryDirectory(ignore_cleanup_errors=True) as folder:
         tab.wait_for_text("100.json was refused")
         print(f"Adding the files took {time.monotonic() - started:.2f} s")
 
-    with doomed_tab(f"{folder}/profile", url, alone=True) as tab:
+    with tab_until_killed(profile, alone=True) as tab:
         open_group(tab)
         tab.wait_for_text("100 of 100 players")
         seconds = seconds_to_clear(tab)

@@ -1,11 +1,10 @@
-#!/usr/bin/env python3
-# Has three windows of different speeds change one group at once, in every way that there is. Whoever
-# is said to have gone in has to stay, unless they're taken out, and then they have to stay out.
-import pathlib, random, sys, tempfile, time
+#!/usr/bin/env -S python3 -B
+# Has three windows of different speeds change one group at once, in every way that there is.
+# Whoever is said to have gone in has to stay, unless they're taken out, and then has to stay out.
+import pathlib, random, time
 
-sys.dont_write_bytecode = True
 from helpers import made_up
-from helpers.browser import Tab, doomed_tab, url
+from helpers.browser import fresh_tab
 from helpers.group_page import add_at_once, add_own_rounds, empty, listed, open_group, remarks
 from helpers.group_page import remove, wait_for_reports
 from helpers.waiting import wait_for
@@ -59,16 +58,16 @@ def add_while_another_empties(before):
     return after
 
 
-with tempfile.TemporaryDirectory(ignore_cleanup_errors=True) as folder:
-    players = [f"Player {number}" for number in range(100)]
-    names = dict(zip(made_up.write_files(folder, players), players))
-    with doomed_tab(f"{folder}/profile", url) as first:
-        first.open_study(made_up.finished_study())
-        windows = [first, Tab(first.tools, url), Tab(first.tools, url)]
-        windows[0].call("Emulation.setCPUThrottlingRate", rate=2)
-        for tab in windows:
-            open_group(tab)
-        group = []
-        for step in [add_while_another_edits, add_while_another_edits, add_while_another_empties] * 2:
-            luck.shuffle(windows)
-            group = step(group)
+players = [f"Player {number}" for number in range(100)]
+names = dict(zip(made_up.write_players(players), players))
+
+with fresh_tab() as first:
+    first.open_study(made_up.finished_study())
+    windows = [first, first.another_window(), first.another_window()]
+    windows[0].call("Emulation.setCPUThrottlingRate", rate=2)
+    for tab in windows:
+        open_group(tab)
+    group = []
+    for step in [add_while_another_edits, add_while_another_edits, add_while_another_empties] * 2:
+        luck.shuffle(windows)
+        group = step(group)

@@ -1,10 +1,9 @@
-#!/usr/bin/env python3
+#!/usr/bin/env -S python3 -B
 # Checks that windows go on taking turns at a group when the browser lets them down, or else warn.
-import sys, tempfile, time
+import time
 
-sys.dont_write_bytecode = True
 from helpers import made_up
-from helpers.browser import Tab, doomed_tab, url
+from helpers.browser import fresh_tab
 from helpers.group_page import add_at_once, count, listed, open_group, texts, went_in
 from helpers.waiting import wait_for
 
@@ -29,10 +28,10 @@ def an_erased_count_is_not_waited_for_long():
 
 
 def a_window_that_closes_holds_nobody_up():
-    doomed = Tab(first.tools, url)
-    add_at_once([(doomed, paths[12:60]), (second, paths[60:90])])
-    wait_for(lambda: went_in(doomed) > 2, True)
-    doomed.call("Page.close")
+    closing = first.another_window()
+    add_at_once([(closing, paths[12:60]), (second, paths[60:90])])
+    wait_for(lambda: went_in(closing) > 2, True)
+    closing.call("Page.close")
     wait_for(lambda: went_in(second), 30)
     wait_for(lambda: {*names[:15], *names[60:90]} - set(listed(second)), set())
 
@@ -46,14 +45,14 @@ def a_browser_with_no_database_warns():
     second.wait_for_text("two windows that change the group at once can lose players")
 
 
-with tempfile.TemporaryDirectory(ignore_cleanup_errors=True) as folder:
-    names = [f"Player {number}" for number in range(91)]
-    paths = made_up.write_files(folder, names)
-    with doomed_tab(f"{folder}/profile", url) as first:
-        second = Tab(first.tools, url)
-        open_group(first)
-        open_group(second)
-        a_late_save_is_waited_for()
-        an_erased_count_is_not_waited_for_long()
-        a_window_that_closes_holds_nobody_up()
-        a_browser_with_no_database_warns()
+names = [f"Player {number}" for number in range(91)]
+paths = made_up.write_players(names)
+
+with fresh_tab() as first:
+    second = first.another_window()
+    open_group(first)
+    open_group(second)
+    a_late_save_is_waited_for()
+    an_erased_count_is_not_waited_for_long()
+    a_window_that_closes_holds_nobody_up()
+    a_browser_with_no_database_warns()

@@ -1,6 +1,6 @@
 # Serves the built site, and drives a real Chromium on it.
 import contextlib, fcntl, functools, http.server, json, os, shutil, signal, socket, subprocess
-import sys, threading, time
+import sys, tempfile, threading, time
 
 from .waiting import wait_for
 
@@ -43,10 +43,13 @@ def storage_entry(key):
 class Tab:
     """A tab in a window of its own."""
 
-    def __init__(self, tools, url):
+    def __init__(self, tools):
         self.tools = tools
         target = tools.call({}, "Target.createTarget", url=url, newWindow=True)
         self.session = tools.call({}, "Target.attachToTarget", **target, flatten=True)
+
+    def another_window(self):
+        return Tab(self.tools)
 
     def call(self, method, **params):
         return self.tools.call(self.session, method, **params)
@@ -92,7 +95,27 @@ class Tab:
 
 
 @contextlib.contextmanager
-def doomed_tab(profile, url, alone=False):
+def fresh_tab():
+    """A tab in a browser that has nothing saved."""
+    with new_profile() as profile, browser_on(profile) as tab:
+        yield tab
+
+
+@contextlib.contextmanager
+def tab_until_killed(profile, alone=False):
+    """The browser is killed afterward, and the next one on this profile shows what was kept."""
+    with browser_on(profile, alone) as tab:
+        yield tab
+        # A save reaches the disk a moment after it's made.
+        time.sleep(3)
+
+
+def new_profile():
+    return tempfile.TemporaryDirectory(ignore_cleanup_errors=True)
+
+
+@contextlib.contextmanager
+def browser_on(profile, alone=False):
     # Scripts run side by side, so one that times the page waits until no other has a browser open.
     machine = open(__file__)
     fcntl.flock(machine, fcntl.LOCK_EX if alone else fcntl.LOCK_SH)
@@ -101,13 +124,12 @@ def doomed_tab(profile, url, alone=False):
     # Chromium reads its commands from descriptor 3, and replies on 4.
     browser = subprocess.Popen(
         ["sh", "-c", 'exec "$@" 3<&0 4>&0 </dev/null', "sh", chromium, "--headless", "--no-sandbox",
-         "--disable-background-networking", "--remote-debugging-pipe", f"--user-data-dir={profile}"],
+         "--disable-background-networking", "--remote-debugging-pipe",
+         f"--user-data-dir={profile}"],
         stdin=theirs, stderr=subprocess.DEVNULL, start_new_session=True)
     theirs.close()
     try:
-        yield Tab(DevTools(ours), url)
-        # A save reaches the disk a moment after it's made.
-        time.sleep(3)
+        yield Tab(DevTools(ours))
     finally:
         os.killpg(browser.pid, signal.SIGKILL)
         browser.wait()

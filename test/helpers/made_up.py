@@ -1,7 +1,8 @@
 # Made-up players' answers.
-import json, pathlib, random
+import json, pathlib, random, tempfile
 
 luck = random.Random(1)
+folder = tempfile.TemporaryDirectory()
 
 
 def any_round():
@@ -14,13 +15,16 @@ def any_round():
     return {"feathers": feathers, "needles": needles}
 
 
-def write_files(folder, names):
+def write_file(file_name, text):
+    path = pathlib.Path(folder.name, file_name)
+    path.write_text(text)
+    return str(path)
+
+
+def write_players(names):
     """Gives each name a file of three rounds, and returns their paths."""
-    paths = [f"{folder}/{number}.json" for number in range(len(names))]
-    for path, name in zip(paths, names):
-        answers = {"name": name, "rounds": [any_round() for _ in range(3)]}
-        pathlib.Path(path).write_text(json.dumps(answers))
-    return paths
+    players = [{"name": name, "rounds": [any_round() for _ in range(3)]} for name in names]
+    return [write_file(f"{at}.json", json.dumps(player)) for at, player in enumerate(players)]
 
 
 def finished_study():
