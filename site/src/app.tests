@@ -1,6 +1,6 @@
 import test_tabs { css, open_tab, wait }
-import ./fixtures { drawn_misses, open_saved, round_text, study_text }
-import ./player { open_page }
+import ./helpers/driving { open_page, open_saved }
+import ./helpers/fixtures { drawn_misses, round_text, study_text }
 
 with test_tabs
 

@@ -1,8 +1,7 @@
 import test_tabs { BrowserTab, css, open_blank_tab, wait }
-import ./fixtures
-import ./player {
-  answer, color_on_knot, heading, is_blue, needle_of, open_page, saved_round, wait_for_needle,
-}
+import ./helpers/driving { answer, open_page, open_saved, point_toward, wait_for_needle }
+import ./helpers/fixtures { drawn_misses, pushed_misses, round_text, study_text }
+import ./helpers/reading { color_on_knot, heading, is_blue, needle_of, saved_round, saved_study }
 import ./rules/sequence
 import ./rules/tilt
 
@@ -36,7 +35,7 @@ test "the planned feather lands, and then the resin hides all of it" {
 
   // It's still hidden while the needle is turned across it.
   wait(1s)
-  player.point_toward(tab, planned + 90)
+  point_toward(tab, planned + 90)
   tab.pointer_down()
   wait(200ms)
   expect needle_of(tab) == tilt.turn_between(0, (planned + 90) % 360)
@@ -72,10 +71,10 @@ test "each player, each fresh start and each further round gets its own start an
     dealt.push(saved_round(tab).sequence.tilts)
   }
 
-  returning = fixtures.open_saved(fixtures.study_text([fixtures.drawn_misses]))
+  returning = open_saved(study_text([drawn_misses]))
   returning.click("Add 37 more feathers")
   dealt.push(saved_round(returning).sequence.tilts)
-  dealt.push(player.saved_study(returning).finished[0].sequence.tilts)
+  dealt.push(saved_study(returning).finished[0].sequence.tilts)
 
   expect Set.of(dealt.map(tilts => tilts[0])).size == 6
   expect Set.of(dealt.map(tilts => sequence.steps_of(tilts))).size == 6
@@ -121,7 +120,7 @@ test "a missed first feather falls again, and then Space seals it" {
   tab = open_page()
   tab.click("Begin")
   wait_for_needle(tab)
-  player.point_toward(tab, 40)
+  point_toward(tab, 40)
   tab.pointer_down()
   tab.pointer_up()
   tab.set_frame_rate(20)
@@ -183,8 +182,8 @@ test "a measured feather that's missed falls again after the one before it" {
 }
 
 fn paused_after(answers: Size) -> BrowserTab {
-  begun = fixtures.round_text(fixtures.drawn_misses[..answers])
-  fixtures.open_saved(`{"current":` + begun + `}`)
+  begun = round_text(drawn_misses[..answers])
+  open_saved(`{"current":` + begun + `}`)
 }
 
 test "the warm-up after missing feather 6 says that it's feather 5, even if it's missed too" {
@@ -256,7 +255,7 @@ fn download_answers(tab: BrowserTab) -> Text {
 
 test "misses leave no mark on the results or the file" {
   set_time_limit(300s)
-  tab = fixtures.open_saved(fixtures.study_text([fixtures.drawn_misses]))
+  tab = open_saved(study_text([drawn_misses]))
   tab.click("Add 37 more feathers")
   (begun, tilts) = (tab.stored(:unsent, "study"), saved_round(tab).sequence.tilts)
   for key in ["m", "shift+M", "m"] {
@@ -267,23 +266,23 @@ test "misses leave no mark on the results or the file" {
 
   for i, feather in tilts { answer(tab, feather + i % 7) }
   (results, file) = (tab.screen(), download_answers(tab))
-  expect player.saved_study(tab).finished.size == 2
+  expect saved_study(tab).finished.size == 2
   tab.close()
 
-  twin = fixtures.open_saved(begun else panic("no study is saved"))
+  twin = open_saved(begun else panic("no study is saved"))
   twin.click("Continue")
   for i, feather in tilts { answer(twin, feather + i % 7) }
   expect twin.screen() == results and download_answers(twin) == file
 }
 
 test "the answer that ends a round is saved too" {
-  tab = fixtures.open_saved(`{"current":` + fixtures.round_text(fixtures.drawn_misses[..36]) + `}`)
+  tab = open_saved(`{"current":` + round_text(drawn_misses[..36]) + `}`)
   tab.click("Continue")
   answer(tab, 0)
   answer(tab, 64)
   tab.reload()
   expect heading(tab) == "The answers lean toward the feather before"
-  expect player.saved_study(tab).finished[0].needles[36] == 64
+  expect saved_study(tab).finished[0].needles[36] == 64
 }
 
 test "starting over asks first" {
@@ -310,7 +309,7 @@ test "a second tab takes over the round, and the first follows it" {
 }
 
 test "the game can be played when what's saved is damaged and nothing more can be saved" {
-  tab = fixtures.open_saved(`{"finished":[{"sequence":{"tilts":[1,2]},"needles":[]}]}`)
+  tab = open_saved(`{"finished":[{"sequence":{"tilts":[1,2]},"needles":[]}]}`)
   tab.set_storage_full(true)
   tab.click("Begin")
   answer(tab, 20)
@@ -318,8 +317,8 @@ test "the game can be played when what's saved is damaged and nothing more can b
 }
 
 test "a saved study that can't be read is set aside, and not written over" {
-  damaged = fixtures.study_text([fixtures.drawn_misses]).replace("[70,", "[71,")
-  tab = fixtures.open_saved(damaged)
+  damaged = study_text([drawn_misses]).replace("[70,", "[71,")
+  tab = open_saved(damaged)
   tab.click("Begin")
   expect heading(tab) == "Feather 1 of 37" and tab.stored(:unsent, "study.unread") == damaged
 }
@@ -344,9 +343,9 @@ test "two tabs that seal the same feather leave one answer to it" {
 
 test "a tab that slept through another's round doesn't overwrite it" {
   tab = open_page()
-  tab.store(:unsent, "study", fixtures.study_text([fixtures.drawn_misses]), is_heard: false)
+  tab.store(:unsent, "study", study_text([drawn_misses]), is_heard: false)
   tab.click("Begin")
-  expect player.saved_study(tab).finished.size == 1 and heading(tab) == "Feather 1 of 37"
+  expect saved_study(tab).finished.size == 1 and heading(tab) == "Feather 1 of 37"
 }
 
 test "the string has a bead for each sealed feather" {
@@ -361,9 +360,9 @@ test "the string has a bead for each sealed feather" {
 test "nor does one that slept while a feather was waiting for its answer" {
   tab = after_two_answers()
   wait_for_needle(tab)
-  tab.store(:unsent, "study", fixtures.study_text([fixtures.drawn_misses]), is_heard: false)
+  tab.store(:unsent, "study", study_text([drawn_misses]), is_heard: false)
   tab.press("space")
-  expect player.saved_study(tab).finished.size == 1 and player.saved_study(tab).current is none
+  expect saved_study(tab).finished.size == 1 and saved_study(tab).current is none
   expect heading(tab) == "The answers lean toward the feather before"
 }
 
@@ -372,7 +371,7 @@ test "a tab that slept through another's starting over doesn't bring the answers
   wait_for_needle(tab)
   tab.store(:unsent, "study", "\{}", is_heard: false)
   tab.press("space")
-  expect player.saved_study(tab) == Study() and tab.is_visible("Begin")
+  expect saved_study(tab) == Study() and tab.is_visible("Begin")
 }
 
 test "answers that couldn't be saved outlast a pause, and are saved once there's room" {
@@ -402,7 +401,7 @@ test "starting over works when nothing more can be saved" {
 
 fn open_old_save() -> BrowserTab {
   tab = open_blank_tab()
-  tab.store(:local, "study", `{"current":` + fixtures.round_text(fixtures.drawn_misses[..2]) + `}`)
+  tab.store(:local, "study", `{"current":` + round_text(drawn_misses[..2]) + `}`)
   tab.visit("/")
   tab.set_frame_rate(5)
   tab
@@ -419,7 +418,7 @@ test "a study that was saved in `:local` by an older page goes on" {
 
 test "until its own first save, the page follows an older one that's still being played" {
   tab = open_old_save()
-  further = `{"current":` + fixtures.round_text(fixtures.drawn_misses[..3]) + `}`
+  further = `{"current":` + round_text(drawn_misses[..3]) + `}`
   tab.store(:local, "study", further, is_heard: each(true, false))
   tab.click("Continue")
   answer(tab, 0)
@@ -451,8 +450,8 @@ type Trouble = no_trouble | full | full_for_a_while | overtaken | melted_elsewhe
 test "whenever play stops, the page warns exactly if a reload would lose answers" {
   set_time_limit(120s)
   (trouble, ends_round) = (each(Trouble.all), each(false, true))
-  begun = fixtures.round_text(fixtures.drawn_misses[..if ends_round { 35 } else { 2 }])
-  tab = fixtures.open_saved(`{"current":` + begun + `}`)
+  begun = round_text(drawn_misses[..if ends_round { 35 } else { 2 }])
+  tab = open_saved(`{"current":` + begun + `}`)
   tab.click("Continue")
   answer(tab, 0)
   tab.set_storage_full(trouble != :no_trouble)
@@ -460,7 +459,7 @@ test "whenever play stops, the page warns exactly if a reload would lose answers
   if trouble != :no_trouble { tab.click("Dismiss") }
   tab.set_storage_full(trouble == :full)
   theirs = match trouble {
-    :overtaken => some(fixtures.study_text([fixtures.pushed_misses]))
+    :overtaken => some(study_text([pushed_misses]))
     :melted_elsewhere => some("\{}")
     else => none
   }

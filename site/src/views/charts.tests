@@ -1,6 +1,8 @@
 // The expected figures come from a least-squares fit of the fixtures that was made outside Stet.
 import test_tabs { TestColor, css }
-import ../fixtures { color_in, drawn_misses, open_results, pushed_misses, upright_misses }
+import ../helpers/driving { open_results }
+import ../helpers/fixtures { drawn_misses, pushed_misses, study_text, upright_misses }
+import ../helpers/reading { color_in }
 
 with test_tabs
 
@@ -82,6 +84,6 @@ test "a curve that may be luck is dashed" {
 
 test "the charts are repainted when another tab changes the study" {
   tab = open_results([drawn_misses])
-  tab.store(:unsent, "study", fixtures.study_text([pushed_misses]))
+  tab.store(:unsent, "study", study_text([pushed_misses]))
   expect color_in(tab, "#curve", 25.0 / 90.0, -5.48 / 8.0) == honey
 }

@@ -1,6 +1,7 @@
 import test_tabs { BoundingBox, BrowserTab, TestColor, css, wait }
-import ../fixtures { drawn_misses, open_results, open_saved, pushed_misses, study_text, tilts }
-import ../player { is_blue, toward }
+import ../helpers/driving { open_results, open_saved }
+import ../helpers/fixtures { drawn_misses, pushed_misses, study_text, tilts }
+import ../helpers/reading { is_blue, toward }
 
 with test_tabs
 

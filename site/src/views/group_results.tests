@@ -1,5 +1,7 @@
 import test_tabs { BrowserTab, TestColor, css }
-import ../fixtures { drop, file_of, open_group, rounds_of }
+import ../helpers/driving { drop, open_group }
+import ../helpers/fixtures { file_of, rounds_of }
+import ../helpers/reading { color_in }
 import ../rules/chance { RoundCount }
 import ../rules/habit { Habit }
 import ../rules/robot { Robot }
@@ -29,7 +31,7 @@ fn summary(tab: BrowserTab) -> Text { tab.texts(css("#summary")).join("") }
 fn counts(tab: BrowserTab) -> List<Text> { tab.texts(css(".stats dd")) }
 
 fn on_curve(tab: BrowserTab, gap: F64, lean: F64) -> TestColor {
-  fixtures.color_in(tab, "#curve", gap / 90.0, lean / 8.0)
+  color_in(tab, "#curve", gap / 90.0, lean / 8.0)
 }
 
 test "the results give the verdict, the pull, the counts and the curve" {

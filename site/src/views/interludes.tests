@@ -1,5 +1,6 @@
 import test_tabs { BrowserTab, TestColor, css, wait }
-import ../player { answer, color_on_knot, heading, is_blue, open_page, toward, wait_for_needle }
+import ../helpers/driving { answer, open_page, wait_for_needle }
+import ../helpers/reading { color_on_knot, heading, is_blue, toward }
 
 with test_tabs
 

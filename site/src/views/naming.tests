@@ -1,6 +1,8 @@
 import test_tabs { BrowserTab, role }
-import ../fixtures { drawn_misses, open_saved, round_text }
-import ../player as person { open_page, saved_study }
+import ../helpers/driving { open_page, open_saved }
+import ../helpers/fixtures { drawn_misses, round_text }
+import ../helpers/reading { saved_study }
+import ../rules/player
 
 with test_tabs
 

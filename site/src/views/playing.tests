@@ -1,8 +1,7 @@
 import test_tabs { BrowserTab, css, wait }
-import ../fixtures
-import ../player {
-  color_on_knot, heading, needle_of, on_dial, open_page, point_toward, wait_for_needle,
-}
+import ../helpers/driving { on_dial, open_page, open_saved, point_toward, wait_for_needle }
+import ../helpers/fixtures { drawn_misses, round_text, study_text }
+import ../helpers/reading { color_on_knot, heading, needle_of, saved_study }
 
 with test_tabs
 
@@ -175,11 +174,11 @@ test "M does nothing with Ctrl, Alt or Meta" {
 }
 
 test "nor on the first screen, the pause or the results" {
-  paused = `{"current":` + fixtures.round_text(fixtures.drawn_misses[..5]) + `}`
-  tab = fixtures.open_saved(each("\{}", paused, fixtures.study_text([fixtures.drawn_misses])))
-  (screen, study) = (tab.screen(), player.saved_study(tab))
+  paused = `{"current":` + round_text(drawn_misses[..5]) + `}`
+  tab = open_saved(each("\{}", paused, study_text([drawn_misses])))
+  (screen, study) = (tab.screen(), saved_study(tab))
   tab.press("m")
-  expect tab.screen() == screen and player.saved_study(tab) == study
+  expect tab.screen() == screen and saved_study(tab) == study
 }
 
 test "holding M for ten seconds counts as one press" {

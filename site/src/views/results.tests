@@ -1,7 +1,8 @@
 // The expected pulls come from a least-squares fit of the fixtures that was made outside Stet.
 import test_tabs { BrowserTab, css }
-import ../fixtures { drawn_misses, open_results, pushed_misses, upright_misses }
-import ../player { answer, heading, open_page, saved_round }
+import ../helpers/driving { answer, open_page, open_results }
+import ../helpers/fixtures { drawn_misses, pushed_misses, upright_misses }
+import ../helpers/reading { heading, saved_round }
 
 with test_tabs
 

@@ -1,7 +1,8 @@
 import json
 import test_tabs { BrowserTab, css, in_row, wait }
-import ../fixtures { drawn_misses, drop, file_of, open_group, open_saved, round_text, rounds_of }
-import ../player { answer, color_on_knot, heading, is_blue, saved_study }
+import ../helpers/driving { answer, drop, open_group, open_page, open_saved }
+import ../helpers/fixtures { drawn_misses, file_of, round_text, rounds_of }
+import ../helpers/reading { color_on_knot, heading, is_blue, saved_study }
 import ../rules/robot { Robot }
 
 with test_tabs
@@ -154,7 +155,7 @@ test "two tabs gather one group, and stay on it while a third plays" {
   drop(second, [file("Ben", 2), file("Ann", 1)])
   drop(first, [file("Cal", 3)])
   second.click("Remove Ann")
-  third = player.open_page()
+  third = open_page()
   third.click("Begin")
   answer(third, 20)
   expect listed(first) == ["Ben 1", "Cal 1"] and listed(second) == listed(first)

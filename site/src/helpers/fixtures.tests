@@ -1,9 +1,8 @@
-// Finished studies for page tests to open.
+// Studies and files for page tests to use. Nothing here touches a tab.
 import json
-import test_tabs { BrowserTab, TestColor, css, open_tab, wait }
-import ./rules/chance { RoundCount }
-import ./rules/robot { Robot }
-import ./rules/round { Round }
+import ../rules/chance { RoundCount }
+import ../rules/robot { Robot }
+import ../rules/round { Round }
 
 // These take each planned step three times.
 pub const tilts: List<Int> = [
@@ -38,23 +37,8 @@ pub fn round_text(misses: [Int]) -> Text {
   `{"sequence":{"tilts":` + json.encode(tilts) + `},"needles":` + json.encode(needles) + `}`
 }
 
-pub fn open_saved(text: Str) -> BrowserTab {
-  // A test can only reach `:unsent` through a page that's open.
-  tab = open_tab("/")
-  tab.store(:unsent, "study", text, is_heard: false)
-  tab.reload()
-  tab.set_frame_rate(5)
-  tab
-}
-
 pub fn study_text(rounds: [List<Int>]) -> Text {
   `{"finished":[` + rounds.map(misses => round_text(misses)).join(",") + `]}`
-}
-
-pub fn open_results(rounds: [List<Int>]) -> BrowserTab {
-  tab = open_saved(study_text(rounds))
-  wait(3600ms)
-  tab
 }
 
 // A made-up player's rounds. Players with different seeds share none.
@@ -69,26 +53,4 @@ pub fn file_of(name: Str, rounds: [Round]) -> Text {
   })
 
   `{"name":` + json.quote(name) + `,"rounds":[` + parts.join(",") + `]}`
-}
-
-// Drops the files on the group all at once. Each has a name and a text.
-pub fn drop(tab: BrowserTab, files: [(Text, Text)]) {
-  for (name, text) in files { tab.add_file(name, "application/json", text.bytes) }
-  tab.drop_files(css(".drop-zone"), files.map(file => file.0[..]))
-}
-
-pub fn open_group(browser: Str = "tab") -> BrowserTab {
-  tab = open_tab("/", browser: browser)
-  tab.set_frame_rate(5)
-  tab.click("Measure a group")
-  tab
-}
-
-// Both `across` and `up` run from -1 to 1 within the chart's frame.
-pub fn color_in(tab: BrowserTab, chart: Str, across: F64, up: F64) -> TestColor {
-  box = tab.bounding_box(css(chart))
-  x = 38.0 + (1.0 + across) / 2.0 * (box.width - 54.0)
-  margin = if chart == "#curve" { 16.0 } else { 0.0 }
-  y = 12.0 + margin + (1.0 - up) / 2.0 * (box.height - 38.0 - 2.0 * margin)
-  tab.color_at(css(chart), x, y)
 }
