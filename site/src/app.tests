@@ -1,6 +1,6 @@
 import test_tabs { css, open_tab, wait }
 import ./helpers/driving { open_page, open_saved }
-import ./helpers/fixtures { drawn_misses, round_text, study_text }
+import ./helpers/fixtures { drawn_misses, paused_in_second_round, study_text }
 
 with test_tabs
 
@@ -22,8 +22,7 @@ test "the first screen's buttons fit small windows" {
 
 test "so do the pause's, in a second round" {
   (width, height) = each((375, 640), (375, 553), (760, 360), (1366, 620))
-  (whole, begun) = (round_text(drawn_misses), round_text(drawn_misses[..5]))
-  tab = open_saved(`{"finished":[` + whole + `],"current":` + begun + `}`)
+  tab = open_saved(paused_in_second_round(5))
   tab.resize(width, height)
   expect tab.count(css("button")) == 4
   for box in tab.bounding_boxes(css("button")) {

@@ -1,6 +1,6 @@
 import test_tabs { BrowserTab, css, open_blank_tab, wait }
 import ./helpers/driving { answer, open_page, open_saved, point_toward, wait_for_needle }
-import ./helpers/fixtures { drawn_misses, pushed_misses, round_text, study_text }
+import ./helpers/fixtures { drawn_misses, paused_in_first_round, pushed_misses, study_text }
 import ./helpers/reading { color_on_knot, heading, is_blue, needle_of, saved_round, saved_study }
 import ./rules/sequence
 import ./rules/tilt
@@ -151,7 +151,7 @@ test "the needle starts somewhere new after each miss" {
 }
 
 test "a missed warm-up falls again, still as a warm-up" {
-  tab = paused_after(5)
+  tab = open_saved(paused_in_first_round(5))
   before = saved_round(tab)
   tab.click("Continue")
   wait_for_needle(tab)
@@ -181,14 +181,9 @@ test "a measured feather that's missed falls again after the one before it" {
   expect heading(tab) == "Feather 4 of 37" and saved_round(tab).needles == [20, 300, 50]
 }
 
-fn paused_after(answers: Size) -> BrowserTab {
-  begun = round_text(drawn_misses[..answers])
-  open_saved(`{"current":` + begun + `}`)
-}
-
 test "the warm-up after missing feather 6 says that it's feather 5, even if it's missed too" {
   set_time_limit(120s)
-  tab = paused_after(5)
+  tab = open_saved(paused_in_first_round(5))
   before = saved_round(tab)
   tab.click("Continue")
   answer(tab, 77)
@@ -210,7 +205,7 @@ type Interruption = miss | pause | reload | hiding
 test "however a round is interrupted, each heading has the number of the feather that falls" {
   set_time_limit(180s)
   answers = each(1, 18, 36)
-  tab = paused_after(answers)
+  tab = open_saved(paused_in_first_round(answers))
   tab.click("Continue")
   answer(tab, 77)
   wait_for_needle(tab)
@@ -236,7 +231,7 @@ test "however a round is interrupted, each heading has the number of the feather
 }
 
 test "the longest heading is wholly in view beside Pause on a small phone" {
-  tab = paused_after(36)
+  tab = open_saved(paused_in_first_round(36))
   tab.resize(320, 568)
   tab.click("Continue")
   expect heading(tab) == "Warm-up: feather 36, then 37"
@@ -276,7 +271,7 @@ test "misses leave no mark on the results or the file" {
 }
 
 test "the answer that ends a round is saved too" {
-  tab = open_saved(`{"current":` + round_text(drawn_misses[..36]) + `}`)
+  tab = open_saved(paused_in_first_round(36))
   tab.click("Continue")
   answer(tab, 0)
   answer(tab, 64)
@@ -401,7 +396,7 @@ test "starting over works when nothing more can be saved" {
 
 fn open_old_save() -> BrowserTab {
   tab = open_blank_tab()
-  tab.store(:local, "study", `{"current":` + round_text(drawn_misses[..2]) + `}`)
+  tab.store(:local, "study", paused_in_first_round(2))
   tab.visit("/")
   tab.set_frame_rate(5)
   tab
@@ -418,8 +413,7 @@ test "a study that was saved in `:local` by an older page goes on" {
 
 test "until its own first save, the page follows an older one that's still being played" {
   tab = open_old_save()
-  further = `{"current":` + round_text(drawn_misses[..3]) + `}`
-  tab.store(:local, "study", further, is_heard: each(true, false))
+  tab.store(:local, "study", paused_in_first_round(3), is_heard: each(true, false))
   tab.click("Continue")
   answer(tab, 0)
   answer(tab, 50)
@@ -450,8 +444,7 @@ type Trouble = no_trouble | full | full_for_a_while | overtaken | melted_elsewhe
 test "whenever play stops, the page warns exactly if a reload would lose answers" {
   set_time_limit(120s)
   (trouble, ends_round) = (each(Trouble.all), each(false, true))
-  begun = round_text(drawn_misses[..if ends_round { 35 } else { 2 }])
-  tab = open_saved(`{"current":` + begun + `}`)
+  tab = open_saved(paused_in_first_round(if ends_round { 35 } else { 2 }))
   tab.click("Continue")
   answer(tab, 0)
   tab.set_storage_full(trouble != :no_trouble)

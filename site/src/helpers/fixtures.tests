@@ -29,7 +29,7 @@ pub const upright_misses: List<Int> = [
 ]
 
 // A round as it's saved. Every third needle was turned by its other end.
-pub fn round_text(misses: [Int]) -> Text {
+fn round_text(misses: [Int]) -> Text {
   needles = List.filled_by(misses.size, i => {
     (tilts[i] + misses[i] + if i % 3 == 1 { 180 } else { 0 }).floor_mod(360)
   })
@@ -39,6 +39,15 @@ pub fn round_text(misses: [Int]) -> Text {
 
 pub fn study_text(rounds: [List<Int>]) -> Text {
   `{"finished":[` + rounds.map(misses => round_text(misses)).join(",") + `]}`
+}
+
+pub fn paused_in_first_round(answers: Size) -> Text {
+  `{"current":` + round_text(drawn_misses[..answers]) + `}`
+}
+
+pub fn paused_in_second_round(answers: Size) -> Text {
+  (whole, begun) = (round_text(drawn_misses), round_text(drawn_misses[..answers]))
+  `{"finished":[` + whole + `],"current":` + begun + `}`
 }
 
 // A made-up player's rounds. Players with different seeds share none.
@@ -53,4 +62,9 @@ pub fn file_of(name: Str, rounds: [Round]) -> Text {
   })
 
   `{"name":` + json.quote(name) + `,"rounds":[` + parts.join(",") + `]}`
+}
+
+// The name and the text of a made-up player's file.
+pub fn file(name: Str, robot: Robot, rounds: RoundCount, seed: Int) -> (Text, Text) {
+  ("{name}.json", file_of(name, rounds_of(robot, rounds, seed)))
 }

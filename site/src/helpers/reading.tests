@@ -6,11 +6,16 @@ import test_tabs { BrowserTab, TestColor, css }
 import ../rules/round { Round }
 import ../rules/study { Study }
 
+pub const honey = TestColor { r: 246, g: 183, b: 60, a: 255 }
+pub const cream = TestColor { r: 247, g: 236, b: 214, a: 255 }
+
 pub fn needle_of(tab: BrowserTab) -> Int {
   tab.attribute("Needle", "aria-valuenow")?.to_int() else panic("the needle has no value")
 }
 
 pub fn heading(tab: BrowserTab) -> Text { tab.texts(css("h1")).join("") }
+pub fn summary(tab: BrowserTab) -> Text { tab.texts(css("#summary")).join("") }
+pub fn story(tab: BrowserTab) -> Text { tab.texts(css(".gallery [role=status]")).join("") }
 
 pub fn saved_study(tab: BrowserTab) -> Study {
   json.try_decode<Study>(tab.stored(:unsent, "study") else "") else panic("no study is saved")

@@ -2,12 +2,9 @@
 import test_tabs { TestColor, css }
 import ../helpers/driving { open_results }
 import ../helpers/fixtures { drawn_misses, pushed_misses, study_text, upright_misses }
-import ../helpers/reading { color_in }
+import ../helpers/reading { color_in, cream, honey }
 
 with test_tabs
-
-const honey = TestColor { r: 246, g: 183, b: 60, a: 255 }
-const cream = TestColor { r: 247, g: 236, b: 214, a: 255 }
 
 test "a pull's curve rises on the clockwise side, among the leans that the habit leaves" {
   tab = open_results([drawn_misses])

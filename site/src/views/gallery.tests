@@ -1,11 +1,9 @@
 import test_tabs { BoundingBox, BrowserTab, TestColor, css, wait }
 import ../helpers/driving { open_results, open_saved }
 import ../helpers/fixtures { drawn_misses, pushed_misses, study_text, tilts }
-import ../helpers/reading { is_blue, toward }
+import ../helpers/reading { is_blue, story, toward }
 
 with test_tabs
-
-fn story(tab: BrowserTab) -> Text { tab.texts(css(".gallery [role=status]")).join("") }
 
 fn cloudiness(tab: BrowserTab, index: Int) -> Int {
   (frame, drop) = (tab.bounding_box(css("#cloud")), tab.bounding_box("Feather {index + 1}"))

@@ -1,20 +1,13 @@
 import test_tabs { BrowserTab, TestColor, css }
 import ../helpers/driving { drop, open_group }
-import ../helpers/fixtures { file_of, rounds_of }
-import ../helpers/reading { color_in }
-import ../rules/chance { RoundCount }
+import ../helpers/fixtures { file }
+import ../helpers/reading { color_in, cream, honey, story, summary }
 import ../rules/habit { Habit }
 import ../rules/robot { Robot }
 
 with test_tabs
 
 const clear = "Clear the group’s amber"
-const honey = TestColor { r: 246, g: 183, b: 60, a: 255 }
-const cream = TestColor { r: 247, g: 236, b: 214, a: 255 }
-
-fn file(name: Str, robot: Robot, rounds: RoundCount, seed: Int) -> (Text, Text) {
-  ("{name}.json", file_of(name, rounds_of(robot, rounds, seed)))
-}
 
 fn ann() -> (Text, Text) { file("Ann", Robot { pull: 6.0 }, 1, 1) }
 fn ben() -> (Text, Text) { file("Ben", Robot { pull: 2.0 }, 3, 2) }
@@ -27,7 +20,6 @@ fn cleared(files: [(Text, Text)], browser: Str = "tab") -> BrowserTab {
 }
 
 fn verdict(tab: BrowserTab) -> Text { tab.texts(css("#group-verdict")).join("") }
-fn summary(tab: BrowserTab) -> Text { tab.texts(css("#summary")).join("") }
 fn counts(tab: BrowserTab) -> List<Text> { tab.texts(css(".stats dd")) }
 
 fn on_curve(tab: BrowserTab, gap: F64, lean: F64) -> TestColor {
@@ -145,7 +137,6 @@ test "a full group refuses a new player, takes a later file, and counts every an
 }
 
 fn players(tab: BrowserTab) -> List<Text> { tab.texts(css("option")) }
-fn story(tab: BrowserTab) -> Text { tab.texts(css(".gallery [role=status]")).join("") }
 
 // The color at a pull, in a picture with named rows that are 56 pixels high.
 fn in_row_of(tab: BrowserTab, row: Int, pull: F64, limit: F64) -> TestColor {

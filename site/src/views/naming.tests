@@ -1,21 +1,20 @@
 import test_tabs { BrowserTab, role }
 import ../helpers/driving { open_page, open_saved }
-import ../helpers/fixtures { drawn_misses, round_text }
+import ../helpers/fixtures { paused_in_second_round }
 import ../helpers/reading { saved_study }
 import ../rules/player
 
 with test_tabs
 
-fn paused_in_second_round() -> BrowserTab {
-  (whole, begun) = (round_text(drawn_misses), round_text(drawn_misses[..10]))
-  tab = open_saved(`{"finished":[` + whole + `],"current":` + begun + `}`)
+fn asked_for_a_name() -> BrowserTab {
+  tab = open_saved(paused_in_second_round(10))
   tab.click("Results so far")
   tab.click("Save my answers")
   tab
 }
 
 test "the file has the trimmed name and the finished rounds, and the study is left as it was" {
-  tab = paused_in_second_round()
+  tab = asked_for_a_name()
   before = saved_study(tab)
   tab.type("Your name", "  Ann ")
   expect tab.downloads().is_empty()
@@ -29,7 +28,7 @@ test "the file has the trimmed name and the finished rounds, and the study is le
 }
 
 test "a name of only spaces, or of 31 characters, downloads nothing" {
-  tab = paused_in_second_round()
+  tab = asked_for_a_name()
   tab.type("Your name", each("   ", "x".repeat(31)))
   tab.press("enter")
   expect tab.downloads().is_empty() and tab.is_visible("A name has to be 1 to 30 characters long.")
@@ -39,14 +38,14 @@ test "a name of only spaces, or of 31 characters, downloads nothing" {
 }
 
 test "nor does canceling" {
-  tab = paused_in_second_round()
+  tab = asked_for_a_name()
   tab.type("Your name", "Ann")
   tab.click("Cancel")
   expect tab.downloads().is_empty() and tab.count(role(:dialog)) == 0
 }
 
 test "M can be typed in a name" {
-  tab = paused_in_second_round()
+  tab = asked_for_a_name()
   for key in ["shift+M", "u", "m"] { tab.press(key) }
   expect tab.value("Your name") == "Mum"
 }

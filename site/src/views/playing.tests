@@ -1,6 +1,6 @@
 import test_tabs { BrowserTab, css, wait }
 import ../helpers/driving { on_dial, open_page, open_saved, point_toward, wait_for_needle }
-import ../helpers/fixtures { drawn_misses, round_text, study_text }
+import ../helpers/fixtures { drawn_misses, paused_in_first_round, study_text }
 import ../helpers/reading { color_on_knot, heading, needle_of, saved_study }
 
 with test_tabs
@@ -174,8 +174,7 @@ test "M does nothing with Ctrl, Alt or Meta" {
 }
 
 test "nor on the first screen, the pause or the results" {
-  paused = `{"current":` + round_text(drawn_misses[..5]) + `}`
-  tab = open_saved(each("\{}", paused, study_text([drawn_misses])))
+  tab = open_saved(each("\{}", paused_in_first_round(5), study_text([drawn_misses])))
   (screen, study) = (tab.screen(), saved_study(tab))
   tab.press("m")
   expect tab.screen() == screen and saved_study(tab) == study

@@ -2,11 +2,9 @@
 import test_tabs { BrowserTab, css }
 import ../helpers/driving { answer, open_page, open_results }
 import ../helpers/fixtures { drawn_misses, pushed_misses, upright_misses }
-import ../helpers/reading { heading, saved_round }
+import ../helpers/reading { heading, saved_round, summary }
 
 with test_tabs
-
-fn summary(tab: BrowserTab) -> Text { tab.texts(css("#summary")).join("") }
 
 test "a player who is drawn toward each last feather is told so at the end of the round" {
   set_time_limit(180s)

@@ -1,7 +1,7 @@
 import json
 import test_tabs { BrowserTab, css, in_row, wait }
 import ../helpers/driving { answer, drop, open_group, open_page, open_saved }
-import ../helpers/fixtures { drawn_misses, file_of, round_text, rounds_of }
+import ../helpers/fixtures { file, file_of, paused_in_second_round, rounds_of }
 import ../helpers/reading { color_on_knot, heading, is_blue, saved_study }
 import ../rules/robot { Robot }
 
@@ -10,18 +10,10 @@ with test_tabs
 fn listed(tab: BrowserTab) -> List<Text> { tab.texts(css("tbody tr:has(button)")) }
 fn reports(tab: BrowserTab) -> List<Text> { tab.texts(css(".reports p")) }
 
-// The file of a player with one round.
-fn file(name: Str, seed: Int) -> (Text, Text) {
-  ("{name}.json", file_of(name, rounds_of(Robot { wobble: 4.0 }, 1, seed)))
-}
-
-fn paused_in_second_round(answers: Size) -> BrowserTab {
-  (whole, begun) = (round_text(drawn_misses), round_text(drawn_misses[..answers]))
-  open_saved(`{"finished":[` + whole + `],"current":` + begun + `}`)
-}
+fn one_round(name: Str, seed: Int) -> (Text, Text) { file(name, Robot { wobble: 4.0 }, 1, seed) }
 
 test "a file that's saved in one browser can be chosen in another" {
-  ann = paused_in_second_round(10)
+  ann = open_saved(paused_in_second_round(10))
   ann.click("Results so far")
   ann.click("Save my answers")
   ann.type("Your name", "  Ann ")
@@ -37,7 +29,7 @@ test "a file that's saved in one browser can be chosen in another" {
 }
 
 test "the first screen, the pause and the results each open the group, and Back returns there" {
-  tab = if each(false, true) { open_saved("\{}") } else { paused_in_second_round(5) }
+  tab = open_saved(each(paused_in_second_round(5), "\{}"))
   if each(false, true) {
     tab.click(if tab.is_visible("Begin") { "See an example" } else { "Results so far" })
   }
@@ -68,7 +60,7 @@ test "a later file replaces its player, a copy is already in, and other overlaps
     "b.json was refused. {why}",
   ]
   expect listed(tab) == ["Annie 2"]
-  drop(tab, [file("Annie", 2)])
+  drop(tab, [one_round("Annie", 2)])
   expect listed(tab) == ["Annie 2", "Annie 1"]
 
   tab.click(css("tbody tr:nth-of-type(2) button"))
@@ -86,10 +78,10 @@ test "of five files, the two good ones go in, and the others are each named with
   tab = open_group()
   tab.add_file("photo.jpg", "image/jpeg", [0xff, 0xd8, 0xff, 0xe0, 0, 0x10])
   for (name, text) in [
-    file("Ben", 1),
+    one_round("Ben", 1),
     ("short.json", file_of("Dee", short)),
     ("crooked.json", crooked),
-    file("Cal", 2),
+    one_round("Cal", 2),
   ] {
     tab.add_file(name, "application/json", text.bytes)
   }
@@ -107,12 +99,12 @@ test "of five files, the two good ones go in, and the others are each named with
 }
 
 fn with_own_round_and_ben() -> BrowserTab {
-  tab = paused_in_second_round(5)
+  tab = open_saved(paused_in_second_round(5))
   tab.click("Measure a group")
   tab.click("Add my rounds")
   tab.type("Your name", "Gil")
   tab.click("Add them")
-  drop(tab, [file("Ben", 1)])
+  drop(tab, [one_round("Ben", 1)])
   tab
 }
 
@@ -136,7 +128,7 @@ test "the group outlasts a reload, more play and starting over" {
 }
 
 test "emptying the group asks first, and leaves the study alone" {
-  study = saved_study(paused_in_second_round(5))
+  study = saved_study(open_saved(paused_in_second_round(5)))
   tab = with_own_round_and_ben()
   tab.click("Empty the group")
   tab.click("Cancel")
@@ -151,9 +143,9 @@ test "emptying the group asks first, and leaves the study alone" {
 
 test "two tabs gather one group, and stay on it while a third plays" {
   (first, second) = (open_group(), open_group())
-  drop(first, [file("Ann", 1)])
-  drop(second, [file("Ben", 2), file("Ann", 1)])
-  drop(first, [file("Cal", 3)])
+  drop(first, [one_round("Ann", 1)])
+  drop(second, [one_round("Ben", 2), one_round("Ann", 1)])
+  drop(first, [one_round("Cal", 3)])
   second.click("Remove Ann")
   third = open_page()
   third.click("Begin")
@@ -163,28 +155,28 @@ test "two tabs gather one group, and stay on it while a third plays" {
 
 test "a tab that slept through another's changes neither undoes them nor removes the wrong player" {
   other = open_group(browser: "other")
-  drop(other, [file("Ben", 2), file("Cal", 3), file("Ann", 1)])
+  drop(other, [one_round("Ben", 2), one_round("Cal", 3), one_round("Ann", 1)])
   tab = open_group()
-  drop(tab, [file("Ann", 1), file("Ben", 2)])
+  drop(tab, [one_round("Ann", 1), one_round("Ben", 2)])
   tab.store(:unsent, "group", other.stored(:unsent, "group"), is_heard: false)
   if each(false, true) {
     tab.click("Remove Ann")
     expect listed(tab) == ["Ben 1", "Cal 1"]
   } else {
-    drop(tab, [file("Cal", 3), file("Dee", 4)])
+    drop(tab, [one_round("Cal", 3), one_round("Dee", 4)])
     expect listed(tab) == ["Ben 1", "Cal 1", "Ann 1", "Dee 1"]
   }
 }
 
 test "the group warns exactly while a reload would lose some of it" {
   tab = open_group()
-  drop(tab, [file("Ann", 1)])
+  drop(tab, [one_round("Ann", 1)])
   tab.set_storage_full(true)
-  drop(tab, [file("Ben", 2)])
+  drop(tab, [one_round("Ben", 2)])
   tab.click("Dismiss")
   is_full = each(false, true)
   tab.set_storage_full(is_full)
-  drop(tab, [each(file("Cal", 3), file("Ben", 2))])
+  drop(tab, [each(one_round("Cal", 3), one_round("Ben", 2))])
   (is_warned, before) = (tab.screen().contains("couldn’t be saved"), listed(tab))
   tab.reload()
   tab.click("Measure a group")
@@ -194,6 +186,6 @@ test "the group warns exactly while a reload would lose some of it" {
 test "a saved group that can't be read is set aside, and not written over" {
   tab = open_group()
   tab.store(:unsent, "group", `{"players":[{"name":"Ann"}]}`)
-  drop(tab, [file("Ben", 2)])
+  drop(tab, [one_round("Ben", 2)])
   expect listed(tab) == ["Ben 1"] and tab.stored(:unsent, "group.unread") is not none
 }
