@@ -54,6 +54,14 @@ pub fn answer(tab: BrowserTab, degrees: Int) {
   tab.press("space")
 }
 
+pub fn after_two_answers() -> BrowserTab {
+  tab = open_page()
+  tab.click("Begin")
+  answer(tab, 20)
+  answer(tab, 300)
+  tab
+}
+
 // Drops the files on the group all at once. Each has a name and a text.
 pub fn drop(tab: BrowserTab, files: [(Text, Text)]) {
   for (name, text) in files { tab.add_file(name, "application/json", text.bytes) }

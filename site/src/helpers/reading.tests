@@ -39,6 +39,13 @@ pub fn color_on_knot(tab: BrowserTab, degrees: Int, distance: F64) -> TestColor 
 
 pub fn is_blue(color: TestColor) -> Bool { color.a > 200 and color.b > color.r + 10 }
 
+pub fn shows_feather(tab: BrowserTab, tilt: Int) -> Bool {
+  is_blue(color_on_knot(tab, tilt, 120.0))
+    and color_on_knot(tab, tilt + 180, 125.0).a > 200
+    and color_on_knot(tab, tilt + 177, 125.0).a == 0
+    and color_on_knot(tab, tilt + 183, 125.0).a == 0
+}
+
 // Both `across` and `up` run from -1 to 1 within the chart's frame.
 pub fn color_in(tab: BrowserTab, chart: Str, across: F64, up: F64) -> TestColor {
   box = tab.bounding_box(css(chart))
