@@ -2,7 +2,9 @@
 import test_tabs { css, open_tab, wait }
 import ./helpers/driving { after_two_answers, open_page, open_saved, point_toward, wait_for_needle }
 import ./helpers/fixtures { drawn_misses, study_text }
-import ./helpers/reading { color_on_knot, needle_of, saved_round, saved_study, shows_feather }
+import ./helpers/reading {
+  Hue, color_on_knot, needle_of, saved_round, saved_study, shows_feather, vane_hue,
+}
 import ./rules/sequence
 import ./rules/tilt
 
@@ -42,6 +44,15 @@ test "the feather is seen lying still even if every frame stalls for a second" {
   }
 
   expect was_seen and tab.is_enabled("Seal it")
+}
+
+test "feathers fall blue in the first round, green in the second and red in the third" {
+  (finished, hue) = each((0, Hue.blue), (1, Hue.green), (2, Hue.red))
+  tab = open_saved(study_text(List.filled(finished, drawn_misses)))
+  tab.set_frame_rate(10)
+  tab.click(if finished == 0 { "Begin" } else { "Add 37 more feathers" })
+  wait(1400ms)
+  expect vane_hue(color_on_knot(tab, saved_round(tab).sequence.tilts[0], 120.0)) == hue
 }
 
 test "each player, each fresh start and each further round gets its own start and order" {

@@ -1,6 +1,8 @@
 // Breaks in a round, and the warm-up that follows each.
 import test_tabs { css, wait }
-import ./helpers/driving { after_two_answers, answer, open_saved, wait_for_needle }
+import ./helpers/driving {
+  after_two_answers, answer, open_page, open_saved, point_toward, wait_for_needle,
+}
 import ./helpers/fixtures { paused_in_first_round }
 import ./helpers/reading { heading, saved_round, shows_feather }
 
@@ -27,6 +29,21 @@ test "any break keeps the answers, and the last feather falls again before the n
   expect shows_feather(tab, saved_round(tab).sequence.tilts[1])
   answer(tab, 77)
   expect heading(tab) == "Feather 3 of 37" and saved_round(tab).needles == [20, 300]
+}
+
+test "a long wait isn't a break" {
+  set_time_limit(120s)
+  tab = open_page()
+  tab.click("Begin")
+  answer(tab, 20)
+  wait_for_needle(tab)
+  point_toward(tab, 40)
+  tab.pointer_down()
+  tab.pointer_up()
+  tab.set_frame_rate(1)
+  wait(90s)
+  tab.press("space")
+  expect heading(tab) == "Feather 3 of 37" and saved_round(tab).needles == [20, 40]
 }
 
 type Interruption = miss | pause | reload | hiding

@@ -77,6 +77,10 @@ class Tab:
         field = self.call("Runtime.evaluate", expression="document.querySelector('[type=file]')")
         self.call("DOM.setFileInputFiles", files=paths, objectId=field["result"]["objectId"])
 
+    def resize(self, width, height, pixel_ratio=1, is_phone=False):
+        self.call("Emulation.setDeviceMetricsOverride",
+                  width=width, height=height, deviceScaleFactor=pixel_ratio, mobile=is_phone)
+
     def reload(self):
         self.value_of("window.isStale = true")
         self.call("Page.reload")

@@ -19,8 +19,7 @@ def pictures(tab):
 
 
 def use_phone(tab):
-    tab.call("Emulation.setDeviceMetricsOverride",
-             width=390, height=780, deviceScaleFactor=2, mobile=True)
+    tab.resize(390, 780, pixel_ratio=2, is_phone=True)
     tab.call("Emulation.setTouchEmulationEnabled", enabled=True)
     tab.reload()
 

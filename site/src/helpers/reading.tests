@@ -39,6 +39,16 @@ pub fn color_on_knot(tab: BrowserTab, degrees: Int, distance: F64) -> TestColor 
 
 pub fn is_blue(color: TestColor) -> Bool { color.a > 200 and color.b > color.r + 10 }
 
+pub type Hue = blue | green | red
+
+// Amber is strongest in red too, but has more green than blue.
+pub fn vane_hue(color: TestColor) -> Hue? {
+  if color.a <= 200 { return none }
+  if color.b > max(color.r, color.g) { return :blue }
+  if color.g > max(color.r, color.b) { return :green }
+  if color.r > color.b > color.g { :red } else { none }
+}
+
 pub fn shows_feather(tab: BrowserTab, tilt: Int) -> Bool {
   is_blue(color_on_knot(tab, tilt, 120.0))
     and color_on_knot(tab, tilt + 180, 125.0).a > 200

@@ -1,7 +1,7 @@
 import test_tabs { BoundingBox, BrowserTab, TestColor, css, wait }
 import ../helpers/driving { open_results, open_saved }
 import ../helpers/fixtures { drawn_misses, pushed_misses, study_text, tilts }
-import ../helpers/reading { is_blue, story, toward }
+import ../helpers/reading { Hue, is_blue, story, toward, vane_hue }
 
 with test_tabs
 
@@ -115,6 +115,17 @@ test "each round has a tab, and the latest is shown first" {
   expect story(tab).ends_with("away from that one.")
   tab.click("Round 1")
   expect story(tab).ends_with("10° toward that one.")
+}
+
+test "the first round's feathers are blue, the second's green and the third's red" {
+  tab = open_results([drawn_misses, drawn_misses, drawn_misses])
+  for (round, hue) in [("Round 1", Hue.blue), ("Round 2", Hue.green), ("Round 3", Hue.red)] {
+    tab.click(round)
+    for index in [0, 18, 36] {
+      aside = if drawn_misses[index] < 0 { 0.18 } else { -0.18 }
+      expect vane_hue(vane_color(tab, index, aside, tilts[index])) == hue
+    }
+  }
 }
 
 test "the amber is clear at once for someone who prefers less motion" {

@@ -1,6 +1,6 @@
 import test_tabs { BrowserTab, TestColor, css, wait }
 import ../helpers/driving { answer, open_page, wait_for_needle }
-import ../helpers/reading { color_on_knot, heading, is_blue, toward }
+import ../helpers/reading { color_on_knot, heading, is_blue, summary, toward }
 
 with test_tabs
 
@@ -58,4 +58,18 @@ test "holding the key that sealed a practice feather doesn't skip its review" {
   tab.key_repeat(key)
   tab.key_up(key)
   expect tab.is_visible("Try another")
+}
+
+test "Back or Escape leaves a practice feather for the first screen, and saves nothing" {
+  tab = open_page()
+  tab.click("Try one first")
+  wait_for_needle(tab)
+  if each(false, true) { tab.press("escape") } else { tab.click("Back") }
+  expect heading(tab) == "Feathers in Amber" and tab.stored(:unsent, "study") is none
+
+  // README.md explains these figures.
+  tab.click("See an example")
+  expect summary(tab)
+    == "When the last feather lay about 25° from the new one, it drew the needle 4.7° toward itself. "
+      + "Of 999 shuffled orders of the same answers, none leaned as hard."
 }

@@ -12,6 +12,16 @@ fn aiming() -> BrowserTab {
   tab
 }
 
+fn aimed_at(degrees: Int) -> BrowserTab {
+  tab = aiming()
+  point_toward(tab, degrees)
+  tab.pointer_down()
+  tab.pointer_up()
+  tab
+}
+
+fn needle_name(tab: BrowserTab) -> Text? { tab.attribute("Needle", "aria-valuetext") }
+
 test "the needle follows a drag, is drawn where it points, and stays when it's let go" {
   tab = aiming()
   point_toward(tab, 10)
@@ -19,21 +29,47 @@ test "the needle follows a drag, is drawn where it points, and stays when it's l
   point_toward(tab, 140)
   tab.pointer_up()
   point_toward(tab, 60)
-  expect tab.attribute("Needle", "aria-valuetext") == "40° left"
+  expect needle_name(tab) == "40° left"
   wait(400ms)
   expect color_on_knot(tab, 140, 50.0).r < 100 and color_on_knot(tab, 320, 50.0).r < 100
   expect color_on_knot(tab, 40, 50.0).r > 200
 }
 
 test "the arrow keys turn the needle by three degrees, or by one with Shift" {
-  tab = aiming()
-  point_toward(tab, 0)
-  tab.pointer_down()
-  tab.pointer_up()
+  tab = aimed_at(0)
   tab.press("left")
   expect needle_of(tab) == -3
   tab.press("shift+right")
   expect needle_of(tab) == -2
+}
+
+test "up and down turn it too, and an arrow with Ctrl doesn't" {
+  tab = aimed_at(0)
+  for (key, name) in [
+    ("up", "3° right"), ("shift+down", "2° right"), ("ctrl+right", "2° right"), ("down", "1° left"),
+  ] {
+    tab.press(key)
+    expect needle_name(tab) == name
+  }
+}
+
+test "from level, either arrow tips the needle to the other side" {
+  (key, name) = each(("left", "87° right"), ("right", "87° left"))
+  tab = aimed_at(each(90, 270))
+  expect needle_name(tab) == "level"
+  tab.press(key)
+  expect needle_name(tab) == name
+}
+
+test "a press at the pivot leaves the needle alone, and one a little further out turns it" {
+  tab = aimed_at(0)
+  pivot = tab.bounding_box("Needle").width / 2.0
+  for (distance, name) in [(5.0, "upright"), (15.0, "level")] {
+    tab.point_at("Needle", pivot + distance, pivot)
+    tab.pointer_down()
+    tab.pointer_up()
+    expect needle_name(tab) == name
+  }
 }
 
 test "a second finger is ignored, and an interrupted touch seals nothing" {
@@ -140,6 +176,16 @@ test "the keys still work after the button has been used" {
 test "the line of keys mentions M" {
   expect aiming().texts(css(".keys"))
     == ["Drag, or turn with ← → (Shift for fine). Space seals. Press M if you missed it."]
+}
+
+test "the line of keys is hidden in a window up to 640 high, where Space still seals" {
+  tab = aiming()
+  tab.resize(1280, 641)
+  expect tab.is_visible(css(".keys"))
+  tab.resize(1280, 640)
+  expect not tab.is_visible(css(".keys"))
+  tab.press("space")
+  expect heading(tab) == "Feather 2 of 37"
 }
 
 test "Space seals after M, whichever button had the focus" {
