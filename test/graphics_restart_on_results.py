@@ -2,7 +2,7 @@
 # Restarts the graphics on a player's results and a group's, and checks that they all come back.
 from helpers import graphics, made_up
 from helpers.browser import fresh_tab
-from helpers.group_page import count, open_group
+from helpers.group_page import count, open_group, pick
 
 with fresh_tab() as tab:
     graphics.use_phone(tab)
@@ -19,10 +19,7 @@ with fresh_tab() as tab:
     tab.choose(made_up.write_players(["Ann", "Ben", "Cal"]))
     tab.click("Clear the group’s amber")
     tab.wait_for_text("Each player’s own pull")
-    tab.value_of("""var list = document.querySelector("#group-results select")
-        list.value = 2
-        list.dispatchEvent(new Event("input", {bubbles: true}))
-        list.dispatchEvent(new Event("change", {bubbles: true}))""")
+    pick(tab, 2)
     graphics.wait_for_amber_to_clear(tab)
     graphics.expect_to_survive(tab)
     assert tab.value_of("document.querySelector('#group-results select').value") == "2"

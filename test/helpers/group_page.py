@@ -97,3 +97,12 @@ def empty(tab, answer="Empty it"):
     tab.click("Empty the group")
     tab.click(answer)
     tab.repeat_until_true("!document.querySelector('dialog')", "the question to close")
+
+
+def pick(tab, row):
+    """Picks the player in this row of the results' chart, by way of the list beside it."""
+    tab.value_of(f"""var list = document.querySelector("#group-results select")
+        list.value = {row}
+        for (const name of ["input", "change"]) {{
+          list.dispatchEvent(new Event(name, {{bubbles: true}}))
+        }}""")

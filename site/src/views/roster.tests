@@ -4,6 +4,8 @@ import ../helpers/driving { answer, drop, open_group, open_page, open_saved }
 import ../helpers/fixtures { file, file_of, paused_in_second_round, rounds_of }
 import ../helpers/reading { color_on_knot, heading, is_blue, saved_study }
 import ../rules/robot { Robot }
+import ../rules/round { Round }
+import ../rules/sequence
 
 with test_tabs
 
@@ -98,12 +100,59 @@ test "of five files, the two good ones go in, and the others are each named with
   ]
 }
 
+test "each other flaw has its own reason, and a feather turned end for end makes a new round" {
+  four = rounds_of(Robot {}, 3, 1) + rounds_of(Robot {}, 1, 2)
+  var barely_begun = copy four[0]
+  barely_begun.needles.truncate(1)
+  tab = open_group()
+  drop(tab, [
+    ("none.json", file_of("Ann", [])),
+    ("four.json", file_of("Ann", four)),
+    ("twice.json", file_of("Ann", [four[0], four[0]])),
+    ("blank.json", file_of("  ", four[..1])),
+    ("short.json", file_of("Ann", [barely_begun])),
+  ])
+  expect listed(tab).is_empty()
+  expect reports(tab) == [
+    "none.json was refused. It has no rounds.",
+    "four.json was refused. It has more than 3 rounds.",
+    "twice.json was refused. It has the same round twice.",
+    "blank.json was refused. A name has to be 1 to 30 characters long.",
+    "short.json was refused. Round 1 has 1 answer, and a whole round has 37.",
+  ]
+
+  good = four[0]
+  var flipped = copy good.sequence.tilts
+  flipped[4] = (flipped[4] + 180) % 360
+  balanced = sequence.from_tilts(flipped) else panic("its steps are the same")
+  twin = Round { ..good, sequence: balanced }
+  drop(tab, [("good.json", file_of("Ann", [good])), ("twin.json", file_of("Ann", [twin]))])
+  expect reports(tab) == ["2 players went in."]
+}
+
+fn add_own_rounds(tab: BrowserTab, name: Str) {
+  tab.click("Add my rounds")
+  tab.type("Your name", name)
+  tab.click("Add them")
+}
+
+test "one's own rounds are already in the second time, until there are more of them" {
+  tab = open_saved(json.encode(Robot { wobble: 4.0 }.study(1, 1)))
+  tab.click("Measure a group")
+  add_own_rounds(tab, "Gil")
+  expect reports(tab) == ["1 player went in."] and listed(tab) == ["Gil 1"]
+  add_own_rounds(tab, "Gill")
+  expect reports(tab) == ["Your study is already in, as Gil."] and listed(tab) == ["Gil 1"]
+  tab.store(:unsent, "study", json.encode(Robot { wobble: 4.0 }.study(2, 1)))
+  add_own_rounds(tab, "Gillian")
+  expect reports(tab) == ["Your study has more rounds, so Gillian takes the place of Gil."]
+  expect listed(tab) == ["Gillian 2"]
+}
+
 fn with_own_round_and_ben() -> BrowserTab {
   tab = open_saved(paused_in_second_round(5))
   tab.click("Measure a group")
-  tab.click("Add my rounds")
-  tab.type("Your name", "Gil")
-  tab.click("Add them")
+  add_own_rounds(tab, "Gil")
   drop(tab, [one_round("Ben", 1)])
   tab
 }
