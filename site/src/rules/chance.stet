@@ -12,14 +12,17 @@ const shuffle_seed = 1014
 pub type RoundCount = Int where 1 <= it <= most_rounds
 pub type Verdict = toward | away | unclear
 
-// Each further round is another chance of a fluke, so the rounds share one allowance.
-pub table matches_allowed(rounds: RoundCount) -> Int {
+// Which look at the results this is. A player has one after each round, and a group has just one.
+pub type LookNumber = Int where 1 <= it <= most_rounds
+
+// Each further look is another chance of a fluke, so the looks share one allowance.
+pub table matches_allowed(look: LookNumber) -> Int {
   1    => 19
   else => 14
 }
 
-// Over all three rounds, the real order has 50 places in 1,000 that would count as standing out.
-claim [1, 2, 3].sum(rounds => matches_allowed(rounds) + 1) * 20 <= shuffle_count + 1
+// Over all three looks, the real order has 50 places in 1,000 that would count as standing out.
+claim [1, 2, 3].sum(look => matches_allowed(look) + 1) * 20 <= shuffle_count + 1
 
 // The score of the real order, and of each shuffled one. A positive score is a pull toward.
 pub data Contest { real: Int, shuffled: List<Int> }
@@ -72,18 +75,18 @@ pub fn together(contests: [Contest]) -> Contest {
 pub fn Contest.matches(self) -> Int { @shuffled.count(other => other.abs() >= @real.abs()) }
 
 // A score has to be larger than this to stand out.
-pub fn Contest.reach_of_chance(self, rounds: RoundCount) -> Int {
-  @shuffled.map(other => other.abs()).sorted().reversed()[matches_allowed(rounds)]
+pub fn Contest.reach_of_chance(self, look: LookNumber) -> Int {
+  @shuffled.map(other => other.abs()).sorted().reversed()[matches_allowed(look)]
 }
 
-pub fn Contest.verdict(self, rounds: RoundCount) -> Verdict {
+pub fn Contest.verdict(self, look: LookNumber) -> Verdict {
   spec as_strong = @shuffled.count(other => other.abs() >= @real.abs())
-  claim (result != :unclear) == (@real != 0 and as_strong < if rounds == 1 { 20 } else { 15 })
+  claim (result != :unclear) == (@real != 0 and as_strong < if look == 1 { 20 } else { 15 })
 
   // Nobody is told that they lean the opposite way to their answers.
   claim if result == :toward { @real > 0 }
   claim if result == :away { @real < 0 }
 
-  if @real == 0 or @matches() > matches_allowed(rounds) { return :unclear }
+  if @real == 0 or @matches() > matches_allowed(look) { return :unclear }
   if @real > 0 { :toward } else { :away }
 }

@@ -16,6 +16,7 @@ pub fn tug(gap: Int) -> F64 {
 }
 
 pub type Findings {
+  // A player looks after each round, so this is also the number of the look.
   pub readonly rounds: RoundCount,
   pub readonly answers: List<Answer>,
   pub readonly habit: Habit,

@@ -3,7 +3,7 @@
 import random { Rng }
 import ./group { Group }
 import ./habit { Habit }
-import ./player as entrant
+import ./player { Player }
 import ./pooled
 import ./round { Round }
 import ./sequence { Sequence }
@@ -11,7 +11,7 @@ import ./study { Study }
 import ./tilt { Tilt, radians, turn_between }
 
 // The fit matches only `fitted` and `lifts_the_tip` exactly.
-type Player =
+type HabitKind =
   | fitted
   | snaps_to_upright_or_level
   | snaps_to_eighths
@@ -23,7 +23,7 @@ type Player =
   | blinks
   | guesses
 
-fn Player.miss(self, feather: Tilt, index: Int, edit rng: Rng) -> F64 {
+fn HabitKind.miss(self, feather: Tilt, index: Int, edit rng: Rng) -> F64 {
   wobble = rng.normal()
   off_square = F64((feather + 45) % 90 - 45)
   match self {
@@ -60,10 +60,10 @@ fn is_fooled(edit rng: Rng, miss_at: fn(Tilt, Int, edit Rng) -> F64) -> Bool {
 // The true share is about 4%, so it takes this many players to tell it from 5%.
 test "of 2,000 players with any one kind of habit, at most 5% are told of a pull" {
   set_time_limit(300s)
-  player = each(Player.all)
+  kind = each(HabitKind.all)
   fooled = List.filled_by(2000, seed => seed).count(seed => {
-    var rng = random.stream(Int(player), seed)
-    is_fooled(edit rng, (feather, index, edit luck) => player.miss(feather, index, edit luck))
+    var rng = random.stream(Int(kind), seed)
+    is_fooled(edit rng, (feather, index, edit luck) => kind.miss(feather, index, edit luck))
   })
 
   expect fooled <= 100
@@ -102,7 +102,7 @@ fn is_group_fooled(
       Round { sequence, needles }
     })
 
-    expect group.add(entrant.Player("Ann", rounds)) == :added
+    expect group.add(Player("Ann", rounds)) == :added
   }
 
   found = pooled.measure(group) else panic("there are two players")
@@ -114,7 +114,7 @@ test "of 1,000 groups whose players' habits and rounds all differ, at most 5% ar
   size = each(2, 10, 30)
   fooled = List.filled_by(1000, seed => seed).count(seed => {
     var rng = random.stream(200 + size, seed)
-    kinds = List.filled_by(size, _ => Player.all[rng.below(Player.all.size)])
+    kinds = List.filled_by(size, _ => HabitKind.all[rng.below(HabitKind.all.size)])
     is_group_fooled(
       edit rng,
       List.filled_by(size, _ => rng.between(1, 3)),

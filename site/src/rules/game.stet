@@ -16,7 +16,7 @@ pub type Game { pub readonly study: Study, pub readonly scene: Scene = :resting 
   claim if @scene is :playing(trial) and trial.purpose == :recorded { is_in_order(trial, @study) }
   claim if @scene is :playing(trial) { trial.elapsed_ms <= Beat.aiming.ends }
   claim if @scene is :reviewing(trial) { trial.purpose == :practice }
-  claim if @scene is :playing(trial) and trial.purpose == :reminder {
+  claim if @scene is :playing(trial) and trial.purpose == :warm_up {
     @study.current is some(round) and round.last_answered() == trial.feather
   }
   // Nothing that the player does loses an answer, and only sealing adds one.
@@ -83,7 +83,7 @@ pub fn Game.play(edit self, sequence: Sequence, needle: Tilt) {
   claim if @study.current is some(round) {
     @scene is :playing(trial)
       and trial.needle == needle
-      and trial.purpose == if round.needles.is_empty() { :recorded } else { :reminder }
+      and trial.purpose == if round.needles.is_empty() { :recorded } else { :warm_up }
       and trial.feather == round.sequence.tilts[max(round.needles.size - 1, 0)]
   } else {
     @scene == :resting
@@ -97,7 +97,7 @@ pub fn Game.play(edit self, sequence: Sequence, needle: Tilt) {
 fn Game.resume(edit self, needle: Tilt) {
   round = @study.current else return
   @scene = :playing(match round.last_answered() {
-    some(feather) => Trial { purpose: :reminder, feather, needle }
+    some(feather) => Trial { purpose: :warm_up, feather, needle }
     none => Trial { purpose: :recorded, feather: round.next_feather(), needle }
   })
 }
@@ -139,7 +139,7 @@ pub fn Game.aim(edit self, needle: Tilt) {
   if edit @scene is :playing(trial) { trial.needle = needle }
 }
 
-// Gives the player another go at a feather that they missed.
+// This is "I missed it", which gives the player another go at the feather.
 pub fn Game.retry(edit self, needle: Tilt) {
   claim identical(@study, old @study)
   claim if not old @is_aiming() { identical(self, old self) }
@@ -150,7 +150,7 @@ pub fn Game.retry(edit self, needle: Tilt) {
       and next.elapsed_ms == 0
       and next.needle == needle
       and if old @is_measuring() {
-        next.purpose == :reminder and missed.follows == next.feather
+        next.purpose == :warm_up and missed.follows == next.feather
       } else {
         next.purpose == missed.purpose and next.feather == missed.feather
       }

@@ -64,7 +64,8 @@ fn saved(players: [Text]) -> Group? {
   json.try_decode<Group>(`{"players":[` + players.join(",") + `]}`)
 }
 
-// The ticket's rules on rounds that are written as a digit, with a ' after one that's altered.
+// README.md's "No round counts twice", on rounds that are written as a digit, with a ' after one
+// that's altered.
 fn plainly_added(listed: [Text], file: Text) -> List<Text> {
   others = listed.filter(rounds => not (file + " ").starts_with(rounds + " "))
   is_clear = others.all(rounds => not rounds.bytes.any(c => c.is_digit() and file.bytes.has(c)))

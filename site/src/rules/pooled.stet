@@ -1,5 +1,5 @@
 // What a group's answers add up to. Each player is measured apart, and their scores are added.
-import ./chance { Contest, Verdict }
+import ./chance { Contest, LookNumber, Verdict }
 import ./findings { Findings }
 import ./group { Group }
 import ./player { Player }
@@ -10,7 +10,7 @@ import ./tilt { Turn }
 pub const fewest_players = 2
 
 // A group is meant to be looked at once, so it has the allowance of a player's first look.
-pub const looks = 1
+pub const only_look: LookNumber = 1
 
 pub type Member { pub readonly player: Player, pub readonly found: Findings }
   // The habit that's removed and the leans that are shuffled are this player's alone.
@@ -69,7 +69,7 @@ fn Pooled.score_per_degree(self) -> F64 { @members.sum(member => member.found.sc
 pub fn Pooled.pull(self) -> F64 { F64(@contest.real) / @score_per_degree() }
 
 pub fn Pooled.reach_of_chance(self) -> F64 {
-  F64(@contest.reach_of_chance(looks)) / @score_per_degree()
+  F64(@contest.reach_of_chance(only_look)) / @score_per_degree()
 }
 
 // Every round has each gap equally often, so a player's average weighs as their rounds do.
@@ -98,5 +98,5 @@ pub fn Pooled.verdict(self) -> Verdict {
     any member in @members { member.found.contest.real < 0 }
   }
 
-  @contest.verdict(looks)
+  @contest.verdict(only_look)
 }

@@ -1,8 +1,9 @@
 // One feather's turn, from its fall to its answer.
 import ./tilt { Tilt }
 
-// A reminder is the last feather before a break, shown again so that the next one still follows it.
-pub type Purpose = practice | reminder | recorded
+// A warm-up is the last feather that was answered. It falls again after a break or "I missed it",
+// so that the next one still follows it.
+pub type Purpose = practice | warm_up | recorded
 
 // The beats of a turn, in milliseconds from its start. Aiming goes on until the player answers.
 pub table Beat | starts: Int | ends: Int {

@@ -5,7 +5,7 @@ import ../device
 import ../paint/pulls { Pulls }
 import ../picture { keep_painted }
 import ../rules/chance { matches_allowed, shuffle_count }
-import ../rules/pooled { Pooled, looks }
+import ../rules/pooled { Pooled, only_look }
 import ../wording
 import ./charts { CurveLegend, GroupCurve }
 import ./results { Rounds }
@@ -29,8 +29,8 @@ pub view GroupResults(pooled: Pooled) {
         </dl>
         <small>
           "Each player’s habit was taken out separately, and each shuffle kept every answer with its "
-          "player. A pull is claimed only if at most {matches_allowed(looks)} shuffles lean as hard, "
-          "either way."
+          "player. A pull is claimed only if at most {matches_allowed(only_look)} shuffles lean as "
+          "hard, either way."
         </small>
       </header>
       <div>

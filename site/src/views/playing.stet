@@ -14,7 +14,7 @@ pub view Playing(trial: Trial) {
     <h1>
       match trial.purpose {
         :practice => "A practice feather"
-        :reminder => "Warm-up: feather {play.answered}, then {play.answered + 1}"
+        :warm_up => "Warm-up: feather {play.answered}, then {play.answered + 1}"
         :recorded => "Feather {play.answered + 1} of {feathers_in_round}"
       }
     </h1>
@@ -38,7 +38,7 @@ pub view Playing(trial: Trial) {
       >
         "Seal it"
       </button>
-      <button disabled={not @is_aiming} on.click={own_up()}>"I missed it"</button>
+      <button disabled={not @is_aiming} on.click={retry_and_focus_dial()}>"I missed it"</button>
     </div>
     <p class="keys">
       "Drag, or turn with " <kbd>"←"</kbd> " " <kbd>"→"</kbd> " (" <kbd>"Shift"</kbd> " for fine). "
@@ -48,7 +48,7 @@ pub view Playing(trial: Trial) {
 }
 
 // Space has to seal afterward, so the focus can't stay on a button.
-fn own_up() {
+fn retry_and_focus_dial() {
   play.retry()
   Window.focus("dial")
 }
@@ -111,7 +111,7 @@ pub fn press_key(event: KeyEvent) {
     "ArrowRight" | "ArrowUp" => play.nudge(stride)
     "ArrowLeft" | "ArrowDown" => play.nudge(-stride)
     " " | "Enter" if not is_on_button() => play.seal()
-    "m" | "M" if play.game.is_aiming() and not event.repeat => own_up()
+    "m" | "M" if play.game.is_aiming() and not event.repeat => retry_and_focus_dial()
     "Escape" => play.pause()
     else => return
   }
