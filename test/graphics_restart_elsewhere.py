@@ -42,7 +42,7 @@ with fresh_tab() as tab:
     settled_pictures(tab, "The pale ghost")
     graphics.expect_to_survive(tab)
 
-    # In the middle of a turn, which can't go on unseen.
+    # In the middle of a trial, which can't go on unseen.
     tab.click("Begin")
     tab.click("Pause")
     paused = settled_pictures(tab, "0 of 37 feathers sealed")

@@ -1,5 +1,5 @@
 #!/usr/bin/env -S python3 -B
-# Checks that windows go on taking turns at a group when the browser lets them down, or else warn.
+# Checks that windows still change a group one at a time when the browser lets them down, or warn.
 import time
 
 from helpers import made_up

@@ -1,12 +1,12 @@
 import json
 import widgets/dialog
 import ./gathering
+import ./group_lock
 import ./play
 import ./rules/game { Game }
 import ./rules/group { Group }
 import ./rules/robot
 import ./rules/study { Study }
-import ./turns
 import ./views/interludes { Paused, Review, Welcome }
 import ./views/naming
 import ./views/playing { Playing }
@@ -30,9 +30,9 @@ claim before Storage.set(_, _, _) {
   Study.update called or Group.add called or Group.remove called or dialog.confirm returned true
 }
 
-// Whatever is saved, unless it's a study, first waits for its turn among the windows.
+// Whatever is saved, unless it's a study, first waits for the lock.
 claim before Storage.set(_, _, _) {
-  turns.wait_for_turn called or Study.update called or Study.new called
+  group_lock.acquire called or Study.update called or Study.new called
 }
 
 claim never uses Group.add except [gathering.offer]

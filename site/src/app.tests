@@ -30,7 +30,7 @@ test "so do the pause's, in a second round" {
   }
 }
 
-test "a turn's two buttons fit a small phone, apart from each other and from the amber" {
+test "a trial's two buttons fit a small phone, apart from each other and from the amber" {
   (width, height) = each((320, 568), (568, 320))
   tab = open_page()
   tab.resize(width, height)

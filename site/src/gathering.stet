@@ -1,10 +1,10 @@
 // The group that's being gathered. It's saved apart from the study, and can't change that.
 import storage
+import ./group_lock
 import ./play
 import ./rules/group { Admission, Group }
 import ./rules/player { Flaw, Name, Player }
 import ./rules/pooled { Pooled }
-import ./turns { take_turn }
 
 live saved = storage.slot("group", Group(), area: :unsent, on.outside_change: hide_results())
 
@@ -76,7 +76,7 @@ fn offer(player: Player) -> Outcome {
   claim never uses play.save
   claim never uses play.start_over
 
-  admission = await take_turn(() => {
+  admission = await group_lock.while_held(() => {
     @saved.read_again()
     @saved.change(newest => newest.add(player))
   })
@@ -92,7 +92,7 @@ pub action remove(player: Player) {
   claim never uses play.start_over
 
   clear_finished_reports()
-  await take_turn(() => @saved.change(newest => newest.remove(player)))
+  await group_lock.while_held(() => @saved.change(newest => newest.remove(player)))
   hide_results()
 }
 
@@ -105,6 +105,6 @@ pub action empty() {
   read_files.stop()
   add_own.stop()
   @reports = []
-  await take_turn(() => @saved.set(Group()))
+  await group_lock.while_held(() => @saved.set(Group()))
   hide_results()
 }

@@ -30,7 +30,7 @@ fn Stage.bead(self, index: Int) -> Disc {
 }
 
 pub fn Stage.draw(self, pen: Pen, game: Game, seconds: F64) {
-  // During a turn, no feather is drawn at any tilt but its own, or once the resin has covered it.
+  // During a trial, no feather is drawn at any tilt but its own, or once the resin has covered it.
   // The needle comes 900 ms after that.
   claim before feather.draw(_, degrees) {
     if game.scene is :playing(trial) { degrees == trial.feather and trial.elapsed_ms < 1700 }

@@ -22,7 +22,7 @@ pub type Game { pub readonly study: Study, pub readonly scene: Scene = :resting 
   // Nothing that the player does loses an answer, and only sealing adds one.
   claim every method { @study.keeps(old @study) }
   claim every method except [seal] { @study.all_needles() == old @study.all_needles() }
-  // Every turn begins before its feather falls, and only frames move it on.
+  // Every trial begins before its feather falls, and only frames move it on.
   claim every method except [advance] {
     if @scene is :playing(trial) {
       trial.elapsed_ms == 0
@@ -30,7 +30,7 @@ pub type Game { pub readonly study: Study, pub readonly scene: Scene = :resting 
     }
   }
   // Only sealing one feather lets a measured one fall, or fall again, so neither a break nor a
-  // missed turn can come between the two.
+  // missed feather can come between the two.
   claim every method except [seal] {
     if @is_measuring() and @scene is :playing(trial) {
       old @is_measuring()

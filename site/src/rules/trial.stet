@@ -1,11 +1,11 @@
-// One feather's turn, from its fall to its answer.
+// A trial is one feather's go, from its fall to its answer.
 import ./tilt { Tilt }
 
 // A warm-up is the last feather that was answered. It falls again after a break or "I missed it",
 // so that the next one still follows it.
 pub type Purpose = practice | warm_up | recorded
 
-// The beats of a turn, in milliseconds from its start. Aiming goes on until the player answers.
+// The beats of a trial, in milliseconds from its start. Aiming goes on until the player answers.
 pub table Beat | starts: Int | ends: Int {
   waiting      | 0           | 600
   falling      | 600         | 1100
@@ -34,7 +34,7 @@ pub fn Trial.beat(self) -> Beat {
   Beat.all.first_where(beat => @elapsed_ms < beat.ends) else :aiming
 }
 
-// How far the turn has got through a beat, from 0 to 1.
+// How far the trial has got through a beat, from 0 to 1.
 pub fn Trial.progress(self, beat: Beat) -> F64 {
   (F64(@elapsed_ms - beat.starts) / F64(beat.ends - beat.starts)).clamp(0.0, 1.0)
 }

@@ -61,8 +61,8 @@ view Dial(needle: Tilt, is_aiming: Bool) {
     if @holder == event.id { @holder = none }
   }
 
-  // A drag that outlasted its turn would snap the next needle to the last answer, like a pull.
-  task let_go_between_turns {
+  // A drag that outlasted its trial would snap the next needle to the last answer, like a pull.
+  task let_go_between_trials {
     run while not is_aiming
 
     @holder = none

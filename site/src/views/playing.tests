@@ -127,7 +127,7 @@ fn Grip.lift(self, tab: BrowserTab) {
   if self == :finger { tab.finger_up() } else { tab.pointer_up() }
 }
 
-test "however a turn ends, the next needle follows only a press that came after it" {
+test "however a trial ends, the next needle follows only a press that came after it" {
   set_time_limit(120s)
   grip = each(Grip.all)
   tab = aiming()

@@ -5,10 +5,10 @@ import uploads
 import extra/data_table
 import widgets/dialog
 import ../gathering { Report }
+import ../group_lock
 import ../play
 import ../rules/group { most_players }
 import ../rules/pooled { fewest_players }
-import ../turns
 import ../wording
 import ./group_results { GroupResults }
 import ./naming { AddOwnRounds }
@@ -54,7 +54,7 @@ pub view Roster() {
           <p class="warning">
             "The group’s latest changes couldn’t be saved, so closing this tab will lose them."
           </p>
-        } else if turns.has_failed {
+        } else if group_lock.has_failed {
           <p class="warning">
             "In this browser, two windows that change the group at once can lose players, so use just one."
           </p>
