@@ -113,6 +113,16 @@ test "a file that changes nothing leaves them on show" {
   expect counts(tab) == ["2", "144", "0 of 999"]
 }
 
+test "a file that's already in hides them, if it turns up a change that this tab slept through" {
+  other = open_group(browser: "other")
+  drop(other, [ann(), file("Cal", Robot {}, 1, 3)])
+  tab = cleared([ann(), ben()])
+  tab.store(:unsent, "group", other.stored(:unsent, "group"), is_heard: false)
+  expect verdict(tab) != ""
+  drop(tab, [ann()])
+  expect tab.is_visible("Remove Cal") and verdict(tab) == ""
+}
+
 fn crowd() -> List<(Text, Text)> {
   List.filled_by(100, at => {
     file("Player {at + 1}", Robot { pull: 3.0, wobble: 8.0 }, if at == 0 { 2 } else { 3 }, at)

@@ -4,7 +4,7 @@ import icons { Icon }
 import uploads
 import extra/data_table
 import widgets/dialog
-import ../gathering { Report }
+import ../gathering { ReportLine }
 import ../group_lock
 import ../play
 import ../rules/group { most_players }
@@ -45,7 +45,7 @@ pub view Roster() {
           </div>
           <small>"You can drop files here too. They stay in this browser."</small>
         </uploads.DropZone>
-        <Reports reports={gathering.reports}/>
+        <Report lines={gathering.report}/>
       </header>
       <section id="listed" tabindex="-1">
         <h2>"{gathering.players.size} of {most_players} players"</h2>
@@ -79,29 +79,29 @@ pub view Roster() {
 }
 
 // New players are only counted, so that a refusal isn't lost among a hundred lines.
-view Reports(reports: List<Report>) {
-  live added = reports.count(report => report.outcome is :offered(_, :added))
+view Report(lines: List<ReportLine>) {
+  live added = lines.count(line => line.outcome is :offered(_, :added))
 
   <div class="reports" role="status">
     if @added > 0 { <p>"{@added.with_noun("player", "players")} went in."</p> }
-    for i, report in reports key i {
-      match report.outcome {
+    for i, line in lines key i {
+      match line.outcome {
         :offered(_, :added) => {}
         :offered(name, :replaced(earlier)) => <p>
-          <b>{report.source}</b> " has more rounds, so {name} takes the place of {earlier}."
+          <b>{line.source}</b> " has more rounds, so {name} takes the place of {earlier}."
         </p>
         :offered(_, :already_in(listed)) => <p>
-          <b>{report.source}</b> " is already in, as {listed}."
+          <b>{line.source}</b> " is already in, as {listed}."
         </p>
         :offered(_, :overlaps(listed)) => <Refusal
-          source={report.source}
+          source={line.source}
           reason={wording.overlap_reason(listed)}
         />
         :offered(_, :full) => <Refusal
-          source={report.source}
+          source={line.source}
           reason="The group already has {most_players} players."
         />
-        :flawed(flaw) => <Refusal source={report.source} reason={wording.flaw_reason(flaw)}/>
+        :flawed(flaw) => <Refusal source={line.source} reason={wording.flaw_reason(flaw)}/>
       }
     }
   </div>

@@ -10,7 +10,7 @@ import ../rules/sequence
 with test_tabs
 
 fn listed(tab: BrowserTab) -> List<Text> { tab.texts(css("tbody tr:has(button)")) }
-fn reports(tab: BrowserTab) -> List<Text> { tab.texts(css(".reports p")) }
+fn report(tab: BrowserTab) -> List<Text> { tab.texts(css(".reports p")) }
 
 fn one_round(name: Str, seed: Int) -> (Text, Text) { file(name, Robot { wobble: 4.0 }, 1, seed) }
 
@@ -24,10 +24,10 @@ test "a file that's saved in one browser can be chosen in another" {
   expect tab.is_visible("Nobody is in the group yet.") and not tab.is_visible("Add my rounds")
   tab.add_file("ann.json", "application/json", ann.downloads()[0].body)
   tab.type("Add files", "ann.json")
-  expect listed(tab) == ["Ann 1"] and reports(tab) == ["1 player went in."]
+  expect listed(tab) == ["Ann 1"] and report(tab) == ["1 player went in."]
   expect tab.is_disabled("Clear the group’s amber") and tab.is_visible("Gather everyone first.")
   tab.type("Add files", "ann.json")
-  expect reports(tab) == ["ann.json is already in, as Ann."]
+  expect report(tab) == ["ann.json is already in, as Ann."]
 }
 
 test "the first screen, the pause and the results each open the group, and Back returns there" {
@@ -51,12 +51,12 @@ test "a later file replaces its player, a copy is already in, and other overlaps
   tab = open_group()
   drop(tab, [first])
   drop(tab, [first])
-  expect listed(tab) == ["Ann 1"] and reports(tab) == ["one.json is already in, as Ann."]
+  expect listed(tab) == ["Ann 1"] and report(tab) == ["one.json is already in, as Ann."]
   drop(tab, [("two.json", file_of("Annie", rounds))])
-  expect reports(tab) == ["two.json has more rounds, so Annie takes the place of Ann."]
+  expect report(tab) == ["two.json has more rounds, so Annie takes the place of Ann."]
   drop(tab, [first, ("a.json", file_of("Ann", altered)), ("b.json", file_of("Ann", rounds[1..]))])
   why = "It shares a round with Annie, but isn’t an earlier or a later copy of their answers."
-  expect reports(tab) == [
+  expect report(tab) == [
     "one.json is already in, as Annie.",
     "a.json was refused. {why}",
     "b.json was refused. {why}",
@@ -92,7 +92,7 @@ test "of five files, the two good ones go in, and the others are each named with
     "Ben.json", "photo.jpg", "short.json", "crooked.json", "Cal.json",
   ])
   expect listed(tab) == ["Ben 1", "Cal 1"]
-  expect reports(tab) == [
+  expect report(tab) == [
     "2 players went in.",
     "photo.jpg was refused. It can’t be read as a player’s answers.",
     "short.json was refused. Round 1 has 36 answers, and a whole round has 37.",
@@ -113,7 +113,7 @@ test "each other flaw has its own reason, and a feather turned end for end makes
     ("short.json", file_of("Ann", [barely_begun])),
   ])
   expect listed(tab).is_empty()
-  expect reports(tab) == [
+  expect report(tab) == [
     "none.json was refused. It has no rounds.",
     "four.json was refused. It has more than 3 rounds.",
     "twice.json was refused. It has the same round twice.",
@@ -127,7 +127,7 @@ test "each other flaw has its own reason, and a feather turned end for end makes
   balanced = sequence.from_tilts(flipped) else panic("its steps are the same")
   twin = Round { ..good, sequence: balanced }
   drop(tab, [("good.json", file_of("Ann", [good])), ("twin.json", file_of("Ann", [twin]))])
-  expect reports(tab) == ["2 players went in."]
+  expect report(tab) == ["2 players went in."]
 }
 
 fn add_own_rounds(tab: BrowserTab, name: Str) {
@@ -140,12 +140,12 @@ test "one's own rounds are already in the second time, until there are more of t
   tab = open_saved(json.encode(Robot { wobble: 4.0 }.study(1, 1)))
   tab.click("Measure a group")
   add_own_rounds(tab, "Gil")
-  expect reports(tab) == ["1 player went in."] and listed(tab) == ["Gil 1"]
+  expect report(tab) == ["1 player went in."] and listed(tab) == ["Gil 1"]
   add_own_rounds(tab, "Gill")
-  expect reports(tab) == ["Your study is already in, as Gil."] and listed(tab) == ["Gil 1"]
+  expect report(tab) == ["Your study is already in, as Gil."] and listed(tab) == ["Gil 1"]
   tab.store(:unsent, "study", json.encode(Robot { wobble: 4.0 }.study(2, 1)))
   add_own_rounds(tab, "Gillian")
-  expect reports(tab) == ["Your study has more rounds, so Gillian takes the place of Gil."]
+  expect report(tab) == ["Your study has more rounds, so Gillian takes the place of Gil."]
   expect listed(tab) == ["Gillian 2"]
 }
 
