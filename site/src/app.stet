@@ -14,10 +14,11 @@ import ./views/results { Results }
 import ./views/roster { Roster }
 import ./views/woods { Woods }
 
-// Nobody loses their answers without being asked. Any other write is a save, which goes by way of
-// `Study.update` or the group's own rules, and a game is only ever made from what's saved.
+// Nobody loses their answers or their group without being asked.
 claim before play.start_over() { dialog.confirm returned true }
+claim before gathering.empty() { dialog.confirm returned true }
 
+// Who may save: these five, and nobody else.
 claim never uses Storage.set except [
   play.save,
   play.start_over,
@@ -26,21 +27,23 @@ claim never uses Storage.set except [
   gathering.empty,
 ]
 
+// What may be saved: a change that's been through the rules of the study or the group, or else an
+// erasing that the player has confirmed.
 claim before Storage.set(_, _, _) {
   Study.update called or Group.add called or Group.remove called or dialog.confirm returned true
 }
 
-// Whatever is saved, unless it's a study, first waits for the lock.
+// When it may be saved: after waiting for the group's lock. The study has no lock, so its two saves
+// are excused. `play.save` is known by its `Study.update`, and "Start over" by the `Study.new` that
+// makes the empty study which it saves.
 claim before Storage.set(_, _, _) {
   group_lock.acquire called or Study.update called or Study.new called
 }
 
+// The group is changed only where it's saved, and a game is only ever made from what's saved.
 claim never uses Group.add except [gathering.offer]
 claim never uses Group.remove except [gathering.remove]
 claim never uses Game.new except [play.saved_game]
-
-// Nor is a group emptied without asking.
-claim before gathering.empty() { dialog.confirm returned true }
 
 // A tab looks for other tabs' answers each time before it saves its own.
 claim before play.save() { play.catch_up called }
