@@ -44,6 +44,12 @@ task pause_when_hidden {
   }
 }
 
+// Nor can anyone answer a feather or aim a needle that isn't drawn. While a trial is still waiting
+// for its feather there's nothing to miss, so it goes on in case the picture comes back in time.
+pub fn pause_for_blank_stage() {
+  if @trial is some(trial) and trial.beat() != :waiting { pause() }
+}
+
 fn saved_game() -> Game { Game(@saved.value) }
 
 fn load() {

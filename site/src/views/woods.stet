@@ -14,14 +14,15 @@ fn paint_forest(canvas: HTMLCanvasElement) {
   })
 }
 
-fn animate_stage(canvas: HTMLCanvasElement) {
+// Calls `when_blank` in each frame that the browser can't draw.
+fn animate_stage(canvas: HTMLCanvasElement, when_blank: fn()) {
   await keep_painted(canvas, @stage.width, @stage.height, pen => {
     loop {
       now = await Window.next_frame()
 
-      // Nobody can answer a feather or aim a needle that isn't drawn. Some browsers can't tell.
+      // A browser that can't tell is taken to be drawing.
       is_blank = pen.is_context_lost() catch _ { false }
-      if is_blank and play.trial is some(trial) and trial.beat() != :waiting { play.pause() }
+      if is_blank { when_blank() }
       @stage.draw(pen, play.game, now / 1000.0)
     }
   })
@@ -31,6 +32,9 @@ pub view Woods() {
   // The key starts both canvases afresh whenever the window changes size.
   <div class="woods" aria-hidden="true" key="{@stage.width} by {@stage.height}">
     <canvas on.mount={await paint_forest(element)}></canvas>
-    <canvas id="stage" on.mount={await animate_stage(element)}></canvas>
+    <canvas
+      id="stage"
+      on.mount={await animate_stage(element, () => play.pause_for_blank_stage())}
+    ></canvas>
   </div>
 }
