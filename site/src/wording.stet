@@ -1,7 +1,8 @@
-// How the page puts its numbers into words.
+// How the page puts its numbers, and its reasons for refusing a file, into words.
 import ./rules/answer { Answer }
 import ./rules/chance { Verdict, most_rounds, shuffle_count }
 import ./rules/findings { strongest_gap }
+import ./rules/group { most_players }
 import ./rules/habit { Habit }
 import ./rules/player { Flaw, longest_name }
 import ./rules/round { Round }
@@ -87,6 +88,8 @@ pub fn flaw_reason(flaw: Flaw) -> Text {
     :repeated_round => "It has the same round twice."
   }
 }
+
+pub const full_group_reason = "The group already has {most_players} players."
 
 pub fn overlap_reason(listed: Str) -> Text {
   "It shares a round with {listed}, but isn’t an earlier or a later copy of their answers."

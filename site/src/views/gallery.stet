@@ -1,7 +1,8 @@
-// Every feather of a round beside its ghost, with a close-up of whichever one is picked.
+// Every feather beside its ghost, a round at a time, with a close-up of whichever one is picked.
 import browser
+import widgets/tabs
 import ../paint/brooch
-import ../paint/feather { Plumage }
+import ../paint/feather { Plumage, plumage_of_round }
 import ../paint/pen { Disc, Pen, within }
 import ../paint/specimen
 import ../picture { keep_painted }
@@ -12,7 +13,30 @@ import ../wording
 const clearing_ms = 3000.0
 const close_up_size = 310.0
 
-pub view Gallery(round: Round, plumage: Plumage) {
+pub view Rounds(rounds: List<Round>) {
+  var shown: Int = rounds.size - 1
+
+  <div class="rounds">
+    if rounds.size == 1 {
+      <Gallery round={rounds[0]} plumage={plumage_of_round(0)}/>
+    } else {
+      <tabs.Tabs
+        id="rounds"
+        aria-label="Rounds"
+        items={List.filled_by(rounds.size, index => Int(index))}
+        selected={@shown}
+        on.select={@shown = value}
+      >
+        view label(index) { "Round {index + 1}" }
+      </tabs.Tabs>
+      <tabs.Panel id="rounds">
+        <Gallery key={@shown} round={rounds[@shown]} plumage={plumage_of_round(@shown)}/>
+      </tabs.Panel>
+    }
+  </div>
+}
+
+view Gallery(round: Round, plumage: Plumage) {
   // It opens on the first feather that lay near enough to the one before to be pulled hard.
   var picked: Int = 1 + (round.answers().find_where(answer => answer.gap().abs() == 30) else 0)
 

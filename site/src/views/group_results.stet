@@ -8,7 +8,7 @@ import ../rules/chance { matches_allowed, shuffle_count }
 import ../rules/pooled { Pooled, only_look }
 import ../wording
 import ./charts { CurveLegend, GroupCurve }
-import ./results { Rounds }
+import ./gallery { Rounds }
 
 pub view GroupResults(pooled: Pooled) {
   task come_into_view {

@@ -1,10 +1,9 @@
 // What lies over the woods while no feather is falling.
-import widgets/dialog
 import ../play
 import ../rules/sequence { feathers_in_round }
 import ../rules/tilt { turn_between }
 import ../rules/trial { Trial }
-import ./roster { MeasureGroup }
+import ./shared { MeasureGroup, StartOver, UnsavedWarning }
 
 pub view Welcome() {
   <h1 class="title">"Feathers in Amber"</h1>
@@ -59,31 +58,4 @@ pub view Paused() {
     </div>
   </div>
   <MeasureGroup class="ghost corner"/>
-}
-
-// The notice of a failed save comes only once, but this stays until a save succeeds.
-pub view UnsavedWarning() {
-  if play.is_unsaved {
-    <p class="warning">
-      "Your latest answers couldn’t be saved, so closing this tab will lose them."
-    </p>
-  }
-}
-
-action ask_to_start_over() {
-  skip if running
-
-  detail = "Every feather that you’ve sealed will be lost."
-  if await dialog.confirm(
-    "Melt the amber?",
-    detail: detail,
-    accept: "Melt it",
-    is_destructive: true,
-  ) {
-    play.start_over()
-  }
-}
-
-pub view StartOver() {
-  <button on.click={ask_to_start_over()}>"Start over"</button>
 }

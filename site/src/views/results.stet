@@ -1,19 +1,15 @@
 // What the page shows once the amber has cleared.
-import widgets/tabs
-import ../paint/feather { plumage_of_round }
 import ../play
 import ../rules/findings { Findings }
-import ../rules/round { Round }
 import ../rules/sequence { feathers_in_round }
 import ../rules/study { Study }
 import ../wording
 import ./charts { Chart, CurveLegend }
-import ./gallery { Gallery }
-import ./interludes { StartOver, UnsavedWarning }
+import ./gallery { Rounds }
 import ./ledger { Ledger }
 import ./method { Method }
 import ./naming { SaveAnswers }
-import ./roster { MeasureGroup }
+import ./shared { MeasureGroup, StartOver, UnsavedWarning }
 
 pub view Results(study: Study, is_example: Bool = false) {
   live findings = study.findings()
@@ -47,29 +43,6 @@ pub view Results(study: Study, is_example: Bool = false) {
     <Method found={found}/>
     <Ledger found={found}/>
   </article>
-}
-
-pub view Rounds(rounds: List<Round>) {
-  var shown: Int = rounds.size - 1
-
-  <div class="rounds">
-    if rounds.size == 1 {
-      <Gallery round={rounds[0]} plumage={plumage_of_round(0)}/>
-    } else {
-      <tabs.Tabs
-        id="rounds"
-        aria-label="Rounds"
-        items={List.filled_by(rounds.size, index => Int(index))}
-        selected={@shown}
-        on.select={@shown = value}
-      >
-        view label(index) { "Round {index + 1}" }
-      </tabs.Tabs>
-      <tabs.Panel id="rounds">
-        <Gallery key={@shown} round={rounds[@shown]} plumage={plumage_of_round(@shown)}/>
-      </tabs.Panel>
-    }
-  </div>
 }
 
 view NextSteps(study: Study, found: Findings) {

@@ -13,10 +13,6 @@ import ../wording
 import ./group_results { GroupResults }
 import ./naming { AddOwnRounds }
 
-pub view MeasureGroup(...button) {
-  <button ... on.click={gathering.open()}><Icon name={icons.users}/>"Measure a group"</button>
-}
-
 pub view Roster() {
   // A look at a group whose files are still going in would be a look wasted.
   live can_clear = gathering.players.size >= fewest_players
@@ -97,10 +93,7 @@ view Report(lines: List<ReportLine>) {
           source={line.source}
           reason={wording.overlap_reason(listed)}
         />
-        :offered(_, :full) => <Refusal
-          source={line.source}
-          reason="The group already has {most_players} players."
-        />
+        :offered(_, :full) => <Refusal source={line.source} reason={wording.full_group_reason}/>
         :flawed(flaw) => <Refusal source={line.source} reason={wording.flaw_reason(flaw)}/>
       }
     }
