@@ -1,5 +1,5 @@
 // How the page puts its numbers, and its reasons for refusing a file, into words.
-import ./rules/answer { Answer }
+import ./rules/answer { Answer, Leaning }
 import ./rules/chance { Verdict, most_rounds, shuffle_count }
 import ./rules/findings { strongest_gap }
 import ./rules/group { most_players }
@@ -26,29 +26,42 @@ pub table headline(verdict: Verdict) -> Str {
   :unclear => "No pull stands out from chance"
 }
 
-pub fn summary(verdict: Verdict, pull: F64, matches: Int) -> Text {
+// A pull is shown to a tenth of a degree, and one that rounds to nothing leans neither way.
+fn rounded(pull: F64) -> (Text, Leaning?) {
   size = "{pull.abs().to_fixed(1)}°"
+  (size, if size == "0.0°" { none } else if pull > 0.0 { :toward } else { :away })
+}
+
+pub fn summary(verdict: Verdict, pull: F64, matches: Int) -> Text {
+  (size, side) = rounded(pull)
   count = if matches == 0 { "none" } else { "{matches}" }
   shuffles = "{shuffle_count} shuffled orders of the same answers, {count} leaned as hard"
   occasion = "When the last feather lay about {strongest_gap}° from the new one"
   match verdict {
     :toward => "{occasion}, it drew the needle {size} toward itself. Of {shuffles}."
     :away => "{occasion}, it pushed the needle {size} away. Of {shuffles}."
-    :unclear if size == "0.0°" => "The curve that fits best is flat. Of {shuffles}."
     :unclear => {
-      way = direction(pull > 0.0)
-      "The curve that fits best leans {size} {way} the last feather, but that may be luck. Of {shuffles}."
+      way = side else return "The curve that fits best is flat. Of {shuffles}."
+      "The curve that fits best leans {size} {direction(way)} the last feather, but that may be luck. Of {shuffles}."
     }
   }
 }
 
 pub fn own_pull(pull: F64) -> Text {
-  size = "{pull.abs().to_fixed(1)}°"
-  if size == "0.0°" { size } else if pull > 0.0 { "{size} toward" } else { "{size} away" }
+  match rounded(pull) {
+    (size, some(:toward)) => "{size} toward"
+    (size, some(:away)) => "{size} away"
+    (size, none) => size
+  }
 }
 
-fn direction(is_toward: Bool) -> Str {
-  if is_toward { "toward" } else { "away from" }
+pub fn signed_pull(pull: F64) -> Text {
+  (size, side) = rounded(pull)
+  if side == :away { "−{size}" } else { size }
+}
+
+fn direction(way: Leaning) -> Str {
+  if way == :toward { "toward" } else { "away from" }
 }
 
 pub fn habit_parts(habit: Habit) -> Text {
@@ -74,7 +87,7 @@ pub fn drop_story(round: Round, index: Int) -> Text {
 
 fn ghost_story(answer: Answer) -> Text {
   way = answer.leaning() else return "Its ghost is exact."
-  "Its ghost leans {answer.miss().abs()}° {direction(way == :toward)} that one."
+  "Its ghost leans {answer.miss().abs()}° {direction(way)} that one."
 }
 
 pub fn flaw_reason(flaw: Flaw) -> Text {
@@ -100,3 +113,9 @@ expect tilt_name(180) == "upright" and tilt_name(90) == "level" and tilt_name(27
 expect tilt_name(30) == "30° right"
   and tilt_name(210) == "30° right"
   and tilt_name(100) == "80° left"
+
+expect signed_pull(-0.04) == "0.0°" and signed_pull(-5.26) == "−5.3°" and signed_pull(2.0) == "2.0°"
+
+expect own_pull(-0.04) == "0.0°"
+  and own_pull(-0.06) == "0.1° away"
+  and own_pull(2.0) == "2.0° toward"

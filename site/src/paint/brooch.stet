@@ -9,12 +9,12 @@ import ./pen { Disc, Pen, eased, fill_disc, glow, stroke, trace_disc, within }
 import ./specimen
 
 pub const size = 660.0
+pub const gold = "#8a6526"
 
 const middle = size / 2.0
 const outer_count = 22
 const outer_radius = 285.0
 const inner_radius = 201.0
-const gold = "#8a6526"
 
 // The drops run clockwise from the top, around the outer ring and then the inner one.
 pub fn setting(index: Int) -> Disc {

@@ -12,12 +12,17 @@ const right = 16.0
 const top = 12.0
 const bottom = 26.0
 
+// Values run from -limit at `left` to limit at `right`.
+pub data Scale { left: F64, right: F64, limit: F64 }
+
+pub fn Scale.x(self, value: F64) -> F64 { @left + (value / @limit + 1.0) / 2.0 * (@right - @left) }
+
 // Values run from -x_limit to x_limit across, and from y_low to y_high upward. `margin` is extra
 // room above and below them.
 pub data Plot { width: F64, height: F64, x_limit: F64, y_low: F64, y_high: F64, margin: F64 = 0.0 }
 
 pub fn Plot.x(self, value: F64) -> F64 {
-  left + (value / @x_limit + 1.0) / 2.0 * (@width - left - right)
+  Scale { left, right: @width - right, limit: @x_limit }.x(value)
 }
 
 pub fn Plot.y(self, value: F64) -> F64 {
@@ -45,10 +50,15 @@ pub fn label(
   pen.fill_text(text, x, y)
 }
 
+// The value and the color of each line in a grid from -limit to limit. The one at zero is brighter.
+pub fn grid_lines(limit: F64) -> List<(F64, Str)> {
+  [-1.0, -0.5, 0.0, 0.5, 1.0].map(share => {
+    (share * limit, if share == 0.0 { "#ffffff50" } else { "#ffffff14" })
+  })
+}
+
 pub fn Plot.draw_degree_lines(self, pen: Pen) {
-  for share in [-1.0, -0.5, 0.0, 0.5, 1.0] {
-    value = share * @y_high
-    color = if share == 0.0 { "#ffffff50" } else { "#ffffff14" }
+  for (value, color) in grid_lines(@y_high) {
     line(pen, (left, @y(value)), (@width - right, @y(value)), color, 1.0)
     label(pen, degrees_text(value), left - 7.0, @y(value), align: :right)
   }

@@ -1,9 +1,11 @@
 // Each player's own pull as a drop on a stalk, a row each, with the group's as a line through them.
 import browser
 import unicode
+import ../wording { signed_pull }
 import ./amber
+import ./brooch
 import ./pen { Disc, Pen, line, stroke, trace_disc, within }
-import ./plot
+import ./plot { Scale }
 
 const top = 30.0
 const bottom = 44.0
@@ -27,11 +29,6 @@ pub fn Pulls.row_nearest(self, y: F64) -> Int {
   ((y - top) / @row_height()).floor().to_int_clamped(0, @rows.size - 1)
 }
 
-// Pulls run from -limit at `left` to limit at `right`.
-data Scale { left: F64, right: F64, limit: F64 }
-
-fn Scale.x(self, pull: F64) -> F64 { @left + (pull / @limit + 1.0) / 2.0 * (@right - @left) }
-
 pub fn Pulls.draw(self, pen: Pen, width: F64, picked: Int) {
   limit = plot.limit_for(@rows.map(row => row.pull), 2.0)
   scale = if @has_names() {
@@ -47,7 +44,7 @@ pub fn Pulls.draw(self, pen: Pen, width: F64, picked: Int) {
     @draw_drop(pen, scale, at)
     if not @has_names() { continue }
     color = if at == picked { plot.cream } else { plot.faded }
-    plot.label(pen, pull_text(row.pull), width - 6.0, @y(at), align: :right, color: color)
+    plot.label(pen, signed_pull(row.pull), width - 6.0, @y(at), align: :right, color: color)
     name = shortened(pen, row.name, scale.left - 14.0)
     plot.label(pen, name, 6.0, @y(at), align: :left, color: color)
   }
@@ -56,7 +53,7 @@ pub fn Pulls.draw(self, pen: Pen, width: F64, picked: Int) {
   line(pen, (x, top - 8.0), (x, @height() - bottom), plot.honey, 2.0)
   plot.label(
     pen,
-    "the group {pull_text(@group)}",
+    "the group {signed_pull(@group)}",
     x.clamp(56.0, width - 56.0),
     10.0,
     color: plot.honey,
@@ -66,10 +63,10 @@ pub fn Pulls.draw(self, pen: Pen, width: F64, picked: Int) {
 
 fn Pulls.draw_axes(self, pen: Pen, scale: Scale) {
   floor = @height() - bottom
-  for share in [-1.0, -0.5, 0.0, 0.5, 1.0] {
-    x = scale.x(share * scale.limit)
-    line(pen, (x, top), (x, floor), if share == 0.0 { "#ffffff50" } else { "#ffffff14" }, 1.0)
-    plot.label(pen, plot.degrees_text(share * scale.limit), x, floor + 14.0)
+  for (pull, color) in plot.grid_lines(scale.limit) {
+    x = scale.x(pull)
+    line(pen, (x, top), (x, floor), color, 1.0)
+    plot.label(pen, plot.degrees_text(pull), x, floor + 14.0)
   }
 
   plot.label(pen, "← away", scale.x(0.0) - 16.0, floor + 34.0, align: :right)
@@ -82,7 +79,7 @@ fn Pulls.drop(self, scale: Scale, at: Int) -> Disc {
 
 fn Pulls.draw_drop(self, pen: Pen, scale: Scale, at: Int) {
   drop = @drop(scale, at)
-  line(pen, (scale.x(0.0), drop.y), (drop.x, drop.y), "#8a6526", drop.radius * 0.35)
+  line(pen, (scale.x(0.0), drop.y), (drop.x, drop.y), brooch.gold, drop.radius * 0.35)
   within(pen, drop, () => {
     amber.draw_clear(pen)
     amber.draw_gloss(pen)
@@ -96,17 +93,12 @@ fn Pulls.mark_picked(self, pen: Pen, scale: Scale, picked: Int) {
   trace_disc(pen, Disc { ..drop, radius: drop.radius + 2.0 })
   stroke(pen, plot.cream, 2.0)
   if @has_names() { return }
-  text = "{shortened(pen, row.name, scale.x(0.0) - 70.0)}: {pull_text(row.pull)}"
+  text = "{shortened(pen, row.name, scale.x(0.0) - 70.0)}: {signed_pull(row.pull)}"
   if row.pull < 0.0 {
     plot.label(pen, text, scale.x(0.0) + 10.0, drop.y, align: :left, color: plot.cream)
   } else {
     plot.label(pen, text, scale.x(0.0) - 10.0, drop.y, align: :right, color: plot.cream)
   }
-}
-
-fn pull_text(pull: F64) -> Text {
-  size = pull.abs().to_fixed(1)
-  if pull < 0.0 and size != "0.0" { "−{size}°" } else { "{size}°" }
 }
 
 // This measures in the font of the last label that was drawn.
@@ -119,5 +111,3 @@ fn shortened(pen: Pen, name: Str, room: F64) -> Text {
 
   text
 }
-
-expect pull_text(-0.04) == "0.0°" and pull_text(-5.26) == "−5.3°" and pull_text(2.0) == "2.0°"
