@@ -17,44 +17,42 @@ It's written in Stet, whose pages are experimental. It has been tried only in Ch
 
 ## The rules
 
-1. **The steps are balanced.** A round steps by 10°, 20°, 30°, 45°, 60° and 75°, three times in each direction, in a random order from a random start. Only whole rounds are measured, without their first feather, which has none before it.
-2. **Habit is removed first.** A least-squares fit takes out a liking for upright or level, a liking for or against the diagonals, a liking for the tip to point up or down, and a constant lean. The pull is the height of a curve that's fitted to what's left. That curve's shape is fixed, and peaks at a gap of 25°. A miss of over 30° counts as 30°, since dropping it would unbalance the steps.
-3. **An effect has to beat the shuffles.** What's left of the answers is dealt out to the same steps in 999 shuffled orders. An effect is claimed only if at most 19 of those lean as hard in either direction, or 14 after a second or third round. That shares a 5% allowance for flukes among the three looks.
-4. **A break doesn't break the chain.** After a pause, a reload or a hidden tab, the last feather falls again without being recorded, so the next one still follows it. Every such warm-up is headed with its own number and the next, as in "Warm-up: feather 5, then 6". A feather that was interrupted is therefore seen twice, and is measured all the same. A long wait isn't a break, however long it is.
-5. **Each feather is seen, and then hidden.** It's covered 1.7 seconds into its turn, and the needle comes 0.9 seconds later, at a random tilt. A drag ends when its feather is sealed, so it can't carry one answer into the next. A stalled frame counts as 0.2 seconds at most.
-6. **Answers are kept.** Only "Start over" erases them, and they outlast a browser that crashes. "Start over" also erases what other tabs have saved, even if this one never showed it. Otherwise a tab follows what other tabs have saved, and never writes over it. If a save fails, play goes on, the next answer tries again, and the pause and the results warn until one succeeds. If two tabs answer the same feather at once, only one of those answers is kept. There are two exceptions:
-   - If another tab saves while this one has unsaved answers, this one keeps its own, stops following, and saves nothing more until it's reloaded or starts over. It warns of that.
-   - A player whose saved study can't be read isn't told, and gets the first screen. The text is set aside under "study.unread" at the next save.
+A *trial* is one feather's go, from its fall to its answer. A player's *study* is all of their rounds.
 
-### Groups
+### Playing
 
-7. **Answers leave only in a file that the player asks for.** It has every finished round, and a name of 1 to 30 characters once trimmed. A character is a Unicode code point. The example can't be saved.
-8. **Only whole, balanced rounds count.** A file is refused, by name and with its reason, if it can't be read, breaks the rule for names or rule 1, has no rounds or more than three, repeats a round, or would add a 101st player. Those chosen with it still go in. One's own rounds are judged as a file is. Names may repeat.
-9. **No round counts twice.** Rounds with the same feathers in the same order are the same round, and one with a feather turned end for end is a different round. A file that has all of a listed player's rounds and answers, followed by new rounds, replaces that player, name included. An equal or earlier copy changes nothing, and is said to be already in. Any other overlap is refused.
-10. **The group is kept as the study is,** under rule 6, but apart from it. Nothing done with a group changes anyone's answers, and "Start over" leaves the group alone. "Empty the group" asks first, and also erases what other tabs have saved, even if this one never showed it. Removing a player takes one click, and is final. A saved group that can't be read isn't announced. A reload goes back to one's own study, with the group still there to open.
-11. **A group's results show only when they're asked for,** and need two players. A change to the group hides them again, even one from another tab, and so does leaving it.
-12. **Each player is measured apart, and the scores are added.** Each one's habit is removed as in rule 2. The group's pull weighs every measured answer alike. The same players give the same figures, whatever their names or the order of adding, and a full group takes three seconds at most.
-13. **A group's effect has to beat shuffles that keep each answer with its player.** Each of 999 shuffles reorders every player's leans among that player's own steps. An effect is claimed only if the score isn't zero and at most 19 lean as hard, in either direction. At one look, at most 5% of groups with no pull are told of one, however their habits differ.
+1. **Each feather is seen, and then hidden.** It's covered 1.7 seconds into its trial, and the needle comes 0.9 seconds later, at a random tilt. A stalled frame counts as 0.2 seconds at most. A drag ends with its trial, so it can't carry one answer into the next.
+2. **A missed feather gets another go.** "I missed it" and M work only while the needle can be turned, for any feather and any number of times. M may be capital or small, does nothing with Ctrl, Alt or Meta, and counts once however long it's held. The feather falls again with the same tilt, heading and timing, and its needle starts at a fresh random tilt. Space then seals, wherever the focus was. Saying so never records, loses or changes an answer, and leaves no mark in the results or a file. A finished round has exactly one answer for each of its 37 feathers.
+3. **A measured feather always follows the one before it.** So after a break or a missed feather, the last one that was answered falls again as a *warm-up*, which isn't recorded. Its heading has its own number and the next, as in "Warm-up: feather 5, then 6". The interrupted feather is then seen a second time, and is measured like any other.
+   - A pause, a reload and a hidden tab are breaks. So is a trial that can't be drawn, from the moment that its feather starts to fall. A long wait never is.
+   - A missed practice feather, warm-up or first feather of a round falls again at once.
+4. **The line of keys is hidden** on touch screens and in windows up to 640 pixels high. The keys still work there.
+5. **Pictures outlast a restart of the browser's graphics.** Each is back as it was within two seconds of the browser being able to draw, and whatever was picked stays picked. So the needle is always drawn where it's touched.
 
-### Missing a feather
+### Measuring
 
-14. **A missed feather gets another go.** "I missed it" and M work only while the needle can be turned, for any feather, and as often as they're needed. M may be capital or small, does nothing with Ctrl, Alt or Meta, and counts once however long it's held. The feather falls again at the same tilt, under the same heading and for the usual time, with its needle at a fresh random tilt. A drag ends, and Space then seals, wherever the focus was.
-15. **Missing one doesn't break the chain.** A practice feather, a warm-up and a round's first feather fall again at once. Any other is measured against the one before it, so that one falls first as a warm-up, as in rule 4. That costs the player a turn, but a missed feather that fell again at once would follow itself.
-16. **Saying so leaves no trace.** It never records an answer, and never loses or changes one that's sealed. However many are missed, a finished round has exactly one answer for each of its 37 feathers. The answer that's finally sealed counts like any other, and nothing marks it in the results or in a file.
+6. **The steps are balanced.** A round steps from feather to feather by 10°, 20°, 30°, 45°, 60° and 75°, three times in each direction, in a random order from a random start. Only whole rounds are measured, without their first feather, which has none before it.
+7. **Habit is removed first.** A least-squares fit takes out a liking for upright or level, for or against the diagonals, and for the tip to point up or down, as well as a constant lean. The pull is the height of a curve that's fitted to what's left. That curve's shape is fixed, and peaks at a gap of 25°. A miss of over 30° counts as 30°, since dropping it would unbalance the steps.
+8. **A pull has to beat the shuffles.** What's left of the answers is dealt out to the same steps in 999 shuffled orders. A pull is claimed only if it isn't zero and at most 19 of those lean as hard in either direction, or 14 after a second or third round. That shares a 5% allowance for flukes among the three looks.
+9. **A group's players are measured apart, and their scores are added.** Each player's own habit is removed, each of the 999 shuffles keeps every answer with its player, and all measured answers weigh alike. The group's pull is judged as a first round's is. At one look, at most 5% of groups with no pull are told of one, however their habits differ. Names and the order of adding change no figure, and a full group takes three seconds at most.
+10. **A group's results show only when they're asked for,** and need two players. Leaving the group hides them again, and so does any change to it, even from another tab.
 
-### Pictures
+### Gathering a group
 
-17. **Pictures outlast a restart of the browser's graphics.** Within two seconds of the browser being able to draw again, each is back as it was, and whatever was picked stays picked. So the needle is always drawn where it's touched. A turn that can't be drawn counts as a break, from the moment that its feather starts to fall.
+11. **Answers leave the browser only in a file that the player asks for.** It has every finished round, and a name of 1 to 30 characters (Unicode code points) once trimmed. The example can't be saved.
+12. **Only whole, balanced rounds count.** A file is refused, by name and with its reason, if it can't be read, has a bad name, breaks rule 6, has no rounds or more than three, repeats a round, or would add a 101st player. Those chosen with it still go in. One's own rounds are judged as a file is. Names may repeat.
+13. **No round counts twice.** Rounds with the same feathers in the same order are the same round, and turning one feather end for end makes a different round. A file that has all of a listed player's rounds and answers, followed by new rounds, replaces that player, name included. An equal or earlier copy changes nothing, and is said to be already in. Any other overlap is refused.
+14. **Every file is accounted for.** Batches that overlap get one report, which covers every file, and one's own rounds if they're added meanwhile. "Back" lets files go on in, and the whole report is there on returning. Only once they're all in is it cleared by adding more, removing a player or "Back". A reload drops the report and any files that were still waiting, without saying so.
 
-### Changing a group
+### Keeping and erasing
 
-18. **Every file is accounted for.** Batches that overlap get one report, which covers every file, and one's own rounds if they're added meanwhile. While files are going in, nothing but emptying the group clears any of it. "Back" lets them go on in, and the whole report is there on returning. Once they're all in, it's cleared by adding more, removing a player or "Back". A reload drops the report, and any files that were still waiting.
-19. **Emptying the group stops its files.** Confirming stops every file that this window has yet to add, and leaves no report. Cancelling stops nothing. It can be asked for even before the first file is in.
-20. **Windows take turns.** A player who's said to have gone in stays until they're removed or replaced or the group is emptied, unless the page warns. Adding, removing and emptying each wait for any other window's change, a file at a time, so rule 9 and the limit of 100 hold across windows. A browser that refuses IndexedDB can't take turns, and the group then warns to use one window. A save that another window still can't see after a few seconds is taken to have been erased, and a window that was opened before this rule came takes no turns until it's reloaded.
-
-### Small windows
-
-21. **The line of keys is hidden in short windows,** which are those up to 640 pixels high, and on touch screens. The keys still work there.
+15. **The study and the group are each kept, apart from the other.** They outlast a browser that crashes, and a reload shows one's own study, with the group still there to open. A tab follows what other tabs have saved, and never writes over it. Windows change the group one at a time, and a file at a time, so rule 13 and the limit of 100 hold across them. A player who's said to have gone in stays until they're removed or replaced or the group is emptied, unless the page warns. There are these limits:
+    - If a save fails, the page goes on, and the next answer or change tries again. The pause, the results or the group's screen warns until one succeeds. If another tab saves meanwhile, this one keeps its own, stops following, and saves nothing more until it's reloaded, or starts over or empties the group.
+    - If two tabs answer the same feather at once, only one of those answers is kept.
+    - If a saved study or group can't be read, the page shows an empty one, and doesn't say why. The text is set aside under "study.unread" or "group.unread" at the next save.
+    - A browser that refuses IndexedDB can't keep windows apart, and the group then warns to use just one. Nor can a window that's running a version of the page from before the lock, until it's reloaded.
+    - A save of the group that another window still can't see after a few seconds is taken to have been erased.
+16. **Nothing is erased unless the player asks.** Only "Start over" erases the study, and it leaves the group alone. Nothing done with a group changes anyone's answers. "Start over" and "Empty the group" each ask first, and also erase what other tabs have saved, even if this one never showed it. Emptying stops every file that this window has yet to add, even before the first is in, and leaves no report. Cancelling stops nothing. Removing one player takes one click, and is final.
 
 ## What's proved
 
@@ -64,7 +62,7 @@ These limits apply to everything below:
 - Those about the whole page assume that Stet's runtime behaves as its model says.
 
 **The steps**
-- Every round uses each planned step three times in each direction, and no other step. A round that's read from storage or a file is checked for this as it's read. That the planned sizes are rule 1's is only tested.
+- Every round uses each planned step three times in each direction, and no other step. A round that's read from storage or a file is checked for this as it's read. That the planned sizes are rule 6's is only tested.
 - Each new round is dealt by code that draws a fresh seed from the browser. That its start and order come out fair is only tested.
 
 **The verdict**
@@ -72,7 +70,7 @@ These limits apply to everything below:
 - Among those answers, each planned step comes up three times a round in each direction.
 - An answer's *lean* is its miss, held to 30°, less the player's habit at that tilt. The *score* adds up the leans, each times the curve's height at its step. Fitting the habit, the curve's shape and rounding are only tested.
 - Each of the 999 shuffles reorders the same leans, and is scored in the same way. That they're well mixed is only tested.
-- An effect is claimed exactly when the real score isn't zero and no more shuffles lean as hard than rule 3 allows. Its direction is always that of the score.
+- An effect is claimed exactly when the real score isn't zero and no more shuffles lean as hard than rule 8 allows. Its direction is always that of the score.
 
 **Playing**
 - A recorded feather is always the next in its round. Unless it's the round's first, it falls only when the one before it has just been sealed.
@@ -94,7 +92,7 @@ These limits apply to everything below:
 **Gathering a group**
 - A group has at most 100 players. Each has a name of 1 to 30 characters and one to three whole, balanced rounds, and no round comes twice. A saved group is checked for this as it's read.
 - Writing a file and reading one both keep every answer with its own feather. That the file gets all of the player's finished rounds, that a good file is accepted, and the reason for refusing a bad one are only tested.
-- A player is added, replaces another, is already in or is refused exactly as rule 9 and the limit of 100 say. None of those loses or alters an answer in the list that the player is added to.
+- A player is added, replaces another, is already in or is refused exactly as rule 13 and the limit of 100 say. None of those loses or alters an answer in the list that the player is added to.
 - Removing a player changes nobody who stays. That it takes out only the one who was picked is only tested.
 - "Empty the group" runs only after it's been confirmed.
 - Every save of the group comes after the code that waits for a turn. That the save falls within that turn, and that turns keep windows apart, are only tested.
