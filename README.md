@@ -1,19 +1,24 @@
 # Feathers in Amber
 
-A feather lands on a branch, and cloudy resin hides it. You turn a needle to the tilt that you remember, and the next one falls. After 37 feathers the amber clears, showing each true feather beside its remembered ghost, and whether your answers leaned toward the feather before or away from it.
+This web page is a small experiment on your own memory. A feather lands on a branch, and cloudy resin hides it. You turn a needle to the tilt that you remember, and the next one falls.
 
-Drag the needle or use the arrow keys, with Shift for single degrees. Space or Enter seals an answer, and Escape pauses. If you blinked, press M or "I missed it" for another go at that feather. You can try a practice feather first, or look at a made-up player's results. Answers are saved in the browser, and leave it only in a file that you ask for.
+What people have just seen often tugs at what they see next. The page measures that *pull*, which is how many degrees your answers lean toward the feather before, or away from it.
 
-One round often can't tell a pull of a few degrees from luck, and the page then says so. You can play up to three, which are measured together.
+## Trying it
 
-A class or some friends can do much better by pooling their answers. Each chooses "Save my answers" on their results, and one of them adds the files under "Measure a group". **Gather everyone before you clear the group's amber, since each further look is another chance of a fluke.**
+With Stet and Node 22.15 or later, run this in the project's folder, and open http://127.0.0.1:8080.
 
-    stet run --watch    # serves the page, and needs Node 22.15 or later
-    stet prove          # proves the claims
-    stet test --scripts # runs the tests, some of which need Chromium and Python
-    stet release        # writes the site to site/dist
+    stet run --watch
 
-It's written in Stet, whose pages are experimental. It has been tried only in Chromium, and only by simulated players.
+**Start with "See an example".** It shows a made-up player's results, and says:
+
+> When the last feather lay about 25° from the new one, it drew the needle 4.7° toward itself. Of 999 shuffled orders of the same answers, none leaned as hard.
+
+The 4.7° is the pull. If a feather stood upright and the one before lay 25° to the right, this player would tend to answer about 4.7° to the right. Shuffling the answers breaks any tie to the feather before, so it shows what luck alone can do. No shuffle matched the real order, so the pull is unlikely to be luck. Each drop of amber holds a true feather beside its pale *ghost*, which is the answer.
+
+**To play a round,** press "Try it yourself", and then "Begin", or "Try one first" to practice. Drag the needle or use the arrow keys, with Shift for single degrees. Space or Enter seals an answer, and Escape pauses. If you blinked, press M or "I missed it". In a very short window, you may have to scroll to the buttons. After 37 feathers the amber clears and shows your results. One round often can't tell a small pull from luck, so you can play up to three, which are measured together.
+
+**To measure a group,** have each player choose "Save my answers" on their results, and hand you the file. Press "Measure a group", add the files, and press "Clear the group’s amber". Gather everyone first, since each further look is another chance of a fluke.
 
 ## The rules
 
@@ -50,77 +55,58 @@ A *trial* is one feather's go, from its fall to its answer. A player's *study* i
     - If a save fails, the page goes on, and the next answer or change tries again. The pause, the results or the group's screen warns until one succeeds. If another tab saves meanwhile, this one keeps its own, stops following, and saves nothing more until it's reloaded, or starts over or empties the group.
     - If two tabs answer the same feather at once, only one of those answers is kept.
     - If a saved study or group can't be read, the page shows an empty one, and doesn't say why. The text is set aside under "study.unread" or "group.unread" at the next save.
-    - A browser that refuses IndexedDB can't keep windows apart, and the group then warns to use just one. Nor can a window that's running a version of the page from before the lock, until it's reloaded.
+    - A browser that refuses IndexedDB can't keep windows apart, and the group then warns to use just one. A window that's still running an older page may not wait for the others until it's reloaded.
     - A save of the group that another window still can't see after a few seconds is taken to have been erased.
 16. **Nothing is erased unless the player asks.** Only "Start over" erases the study, and it leaves the group alone. Nothing done with a group changes anyone's answers. "Start over" and "Empty the group" each ask first, and also erase what other tabs have saved, even if this one never showed it. Emptying stops every file that this window has yet to add, even before the first is in, and leaves no report. Cancelling stops nothing. Removing one player takes one click, and is final.
 
 ## What's proved
 
-These limits apply to everything below:
-- The proofs cover the rules' own code, when it runs to its end. That the buttons, keys and pointer reach that code, and that the page shows its answers, are only tested.
-- They cover one tab, and don't show that a change reaches storage or stays there. Saving is only tested.
-- Those about the whole page assume that Stet's runtime behaves as its model says.
-
-**The steps**
-- Every round uses each planned step three times in each direction, and no other step. A round that's read from storage or a file is checked for this as it's read. That the planned sizes are rule 6's is only tested.
-- Each new round is dealt by code that draws a fresh seed from the browser. That its start and order come out fair is only tested.
-
-**The verdict**
-- A verdict rests on one to three whole rounds: all that are finished, and no others. It uses every answer but each round's first, paired with its own feather and the one before.
-- Among those answers, each planned step comes up three times a round in each direction.
-- An answer's *lean* is its miss, held to 30°, less the player's habit at that tilt. The *score* adds up the leans, each times the curve's height at its step. Fitting the habit, the curve's shape and rounding are only tested.
-- Each of the 999 shuffles reorders the same leans, and is scored in the same way. That they're well mixed is only tested.
-- An effect is claimed exactly when the real score isn't zero and no more shuffles lean as hard than rule 8 allows. Its direction is always that of the score.
+The proofs cover the rules' own code, in one tab, when it runs to its end. Those about the whole page assume that Stet's runtime behaves as its model says.
 
 **Playing**
-- A recorded feather is always the next in its round. Unless it's the round's first, it falls only when the one before it has just been sealed.
-- Going on after a break begins with the last feather that was answered. That a hidden tab or a reload counts as a break is only tested.
-- Each turn starts from its beginning, and no slow frame can skip the feather's falling, lying, flooding or being hidden. That the page draws every frame, and counts real time, is only tested.
-- Aiming, sealing and "I missed it" do nothing until 2.6 seconds into a turn.
-- Sealing adds just that needle to the answers, or nothing for a practice feather or a warm-up.
-- "I missed it" starts a practice feather, a warm-up or a round's first feather again. For any other, it starts a warm-up with the feather before.
-- After a seal or "I missed it", the next needle starts at a fresh random tilt. That an earlier drag can't move it is only tested.
-- During a turn, the feather is drawn only at its true tilt and only in the first 1.7 seconds, and the needle only from 2.6 seconds. No feather is drawn during a pause in a round. That they're drawn at all, and how they look, are only tested.
+- A recorded feather is always the next in its round. Unless it's the first, it falls only when the one before has just been sealed. Going on after a break begins with the last feather that was answered.
+- Each trial starts from its beginning, and no slow frame can skip a part of it. Aiming, sealing and "I missed it" do nothing for its first 2.6 seconds.
+- Sealing adds just that needle to the answers, or nothing for a practice feather or a warm-up. No other step of play adds an answer, and none loses or changes one. A finished round has one for each feather.
+- "I missed it" leaves the study as it was. For a measured feather it starts a warm-up with the one before, and any other falls again. After that or a seal, the next needle starts at a fresh random tilt.
+- During a trial, the feather is drawn only at its true tilt and only in the first 1.7 seconds, and the needle only from 2.6 seconds. No feather is drawn during a pause in a round.
 
-**Keeping answers**
-- No step of play loses or changes an earlier answer, and only sealing adds one.
-- "I missed it" leaves the study exactly as it was. However many feathers are missed, a finished round has one answer for each.
-- "Start over" runs only after the player has confirmed it.
-- Any other save of the study first looks for other tabs' saves, and checks that the new study has every saved answer. That the save then obeys that check is only tested.
-- The page's code makes no use of the network, and only one function downloads anything. That it runs only when the player asks is only tested.
+**Measuring**
+- Every round, even one from storage or a file, uses each planned step three times in each direction, and no other. Each new one is dealt by code that draws a fresh seed from the browser.
+- A verdict rests on all of the one to three finished rounds, and no others. It uses every answer but each round's first, paired with its own feather and the one before, so its steps are balanced too.
+- An answer's *lean* is its miss, held to 30°, less the habit at that tilt. The *score* adds up the leans, each times the curve's height at its step. Each of the 999 shuffles reorders the same leans, and is scored in the same way.
+- Any group of two or more can be measured, and no smaller one. Each player counts once, is scored from their own answers alone, and is shuffled by a different stream of random numbers. The group's score is the sum of theirs, in the real order and in each shuffle.
+- A pull is claimed exactly when the score isn't zero and no more shuffles lean as hard than rules 8 and 9 allow. Its direction is the score's, and for a group it's never one that no player leans.
 
 **Gathering a group**
-- A group has at most 100 players. Each has a name of 1 to 30 characters and one to three whole, balanced rounds, and no round comes twice. A saved group is checked for this as it's read.
-- Writing a file and reading one both keep every answer with its own feather. That the file gets all of the player's finished rounds, that a good file is accepted, and the reason for refusing a bad one are only tested.
-- A player is added, replaces another, is already in or is refused exactly as rule 13 and the limit of 100 say. None of those loses or alters an answer in the list that the player is added to.
-- Removing a player changes nobody who stays. That it takes out only the one who was picked is only tested.
-- "Empty the group" runs only after it's been confirmed.
-- Every save of the group comes after the code that waits for a turn. That the save falls within that turn, and that turns keep windows apart, are only tested.
-- The code that adds, removes and empties never calls the code that saves or erases the study. That the two are stored apart, so that neither can overwrite the other, is only tested.
+- A group, even one from storage, has at most 100 players. Each has a name of 1 to 30 characters and one to three whole, balanced rounds, and no round comes twice.
+- Writing a file and reading one both keep every answer with its own feather.
+- A player is added, replaces another, is already in or is refused exactly as rule 13 and the limit of 100 say. None of those loses or alters an answer in the list, and removing a player changes nobody who stays.
+- The page's code makes no use of the network, and only one function downloads anything.
 
-**Measuring a group**
-- Any group of two players or more can be measured, and no smaller one. Each player counts once, and is scored and shuffled as under "The verdict", from their own answers alone.
-- The group's score is the sum of the players', and so is the score of each of its 999 shuffles. Each player is shuffled by a different stream of random numbers. That the streams are unrelated is only tested.
-- An effect is claimed exactly when the score isn't zero and at most 19 shuffles lean as hard, and never in a direction that no player leans.
+**Keeping and erasing**
+- "Start over" and "Empty the group" run only after they've been confirmed.
+- Any other save of the study first looks for other tabs' saves, and checks that the new study has every saved answer.
+- Every save of the group comes after the code that waits for the lock between windows. The code that changes the group never calls the code that saves or erases the study.
 
 ## What's only tested
 
-Besides what's named above:
+Everything else is only tested. The page has been tried only in Chromium, and only by simulated players.
 
-- Fitting the habit, and the size of the pull. These use floating point. They're tested on made-up players whose pull and habit are known, and against a plain least-squares fit on generated answers.
-- How often luck fools the page. For each of ten kinds of habit, eight of which the fit doesn't match, at most 5% of 2,000 made-up players with no pull may be told of one in three rounds. The same goes for 5,000 players whose misses follow a wave around the circle of tilts, for each number of crests from one to eight.
-- The size of a group's pull and its count of shuffles, which are tested against one plain fit with a habit for each player, and against plain shuffles. Tests also check that names and the order of adding change no figure.
-- How often luck fools a group. At most 5% may be told of a pull, of 1,000 groups each of 2, 10 and 30 players with mixed habits, and of 4,000 groups of 100 who share the worst habit that was found. That's a wave with eight crests, a little of which gets past the fit and adds up. It fooled 4.0% of 30,000 such groups, where the shuffles alone would allow 2%, so a limit much above 100 would need a better fit.
-- That a group's results stay hidden until they're asked for, and take three seconds at most. A script times a full group in a real Chromium, where it took 0.6 seconds.
-- That the page shows the findings of the player's own study or group, all else that's drawn and said, and the pointer and keys. Page tests play a whole round, and read back the words and the pixels of the feathers, ghosts and charts. They also try stalled frames, full or damaged storage, and tabs that miss each other's saves. A script kills a real Chromium in the middle of a round.
-- That every file is accounted for, and that emptying stops them. A script holds files back in a real Chromium, takes 200 steps at random, and compares the list and the report with a plain model after each.
-- That windows don't undo each other's changes. Scripts add, remove and empty in up to three real windows at once, and try a late save, a window that closes and a browser with no database.
-- That pictures come back. Scripts restart a real Chromium's graphics on every screen that has a canvas, and compare each one with how it looked before.
-
-After every event in those tests, the game's study has to be the one that's being saved, and a group's results have to be those of the players who are listed.
+- **The page itself is tested by playing it.** That covers the buttons, keys and pointer, the ending of a drag, the counting of frames and time, what counts as a break, and all that's shown and said. Tests read back words and pixels, and check after every event that the game's study is the one being saved, and that a group's results are those of the listed players. Scripts restart a real Chromium's graphics on every screen that has a canvas.
+- **The figures are tested against plain models.** The habit, the curve's shape, rounding and the size of a pull are compared with a plain least-squares fit, and tried on made-up players whose pull is known. A group's count of shuffles is compared with plain shuffles. Tests also rename and reorder its players, and a script times a full group.
+- **Chance is only sampled.** Tests check the sizes of the steps, that a round's start and order are fair, that shuffles are well mixed, and that players' streams are unrelated.
+- **Flukes are counted.** Of made-up players with no pull, at most 5% may be told of one in three rounds. That's tried on 2,000 for each of ten kinds of habit, and 5,000 for each wave of one to eight crests around the circle of tilts. The same goes for 1,000 groups each of 2, 10 and 30 mixed players, and 4,000 groups of 100 who share the worst habit found, which is the wave of eight crests. It fooled 4.0% of 30,000 such groups, where the shuffles alone would allow 2%, so a limit much above 100 players would need a better fit.
+- **Files and the report are tested.** That covers downloading only when asked, writing every finished round, accepting a good file, each reason for a refusal, and removing only the player who was picked. A script takes 200 random steps while files are going in, and compares the list and the report with a plain model.
+- **Saving is only tested.** No proof shows that a change reaches storage or stays there, that a save obeys its check or falls within the lock, that the lock keeps windows apart, or that the study and the group are stored apart. Tests try full or damaged storage and tabs that miss each other's saves. Scripts kill a real Chromium, change a group in three windows at once, and try a late save, a window that closes and a browser with no database.
 
 ## The code
 
-In site/src, rules/ has the experiment, with no vars or views, and paint/ draws on the canvases, with a pen that comes from picture.stet. play.stet holds the game's state and gathering.stet the group's, turns.stet keeps windows from changing the group at once, wording.stet puts numbers into words, and views/ has the markup.
+The page is written in Stet, whose pages are experimental.
 
-The page uses Stet's look, dialog, tabs, icons, uploads and data table. It leaves out widgets/shortcuts, since its keys work one dial and a held key has to repeat for turning but not for sealing or for M. It leaves out widgets/tooltips, since a drop's story has to show on a touch screen too. It leaves out widgets/toasts, since a file's refusal has to stay until it's dealt with, and widgets/combobox, since a plain list of players shows each one's pull without any typing.
+    stet prove          # proves the claims
+    stet test --scripts # runs the tests, which need Chromium and Python
+    stet release        # writes the site to site/dist
+
+In site/src, rules/ has the experiment, views/ has the markup, and paint/ draws on the canvases. play.stet holds the game's state and gathering.stet the group's, group_lock.stet keeps windows apart, and wording.stet puts figures and refusals into words. The page tests share helpers/, where each file says what belongs in it. The scripts in test/ drive a real Chromium, and each is named for its subject.
+
+The page uses Stet's look, dialog, tabs, icons, uploads and data table. It leaves out widgets/shortcuts, since a held key has to repeat for turning but not for sealing or for M. It leaves out widgets/tooltips, since a drop's story has to show on a touch screen too. It leaves out widgets/toasts, since a refusal has to stay until it's dealt with, and widgets/combobox, since a plain list shows each player's pull without any typing.
